@@ -1,0 +1,14 @@
+# Notes
+
+## Open questions
+- **Can a power cut hurt flushed bytes that share a sector with unflushed ones?** SPEC.md says that whatever was flushed is preserved, so the log takes that byte by byte, and a flush carries on in the block where the last one ended. A disk that tears whole sectors would need each flush padded to the end of its block.
+- **What if flushed bytes go bad, as when a disk rots?** Recovery can't tell that from a torn tail. It does as SPEC.md says, and truncates at the first bad record, even if good ones follow.
+
+## Rules that must always hold
+1. A roll that I was told is safe comes back after any power cut.
+2. Rolls come back once each, in the order they were logged, with none missing in between.
+3. I never get back a roll that's damaged, unfinished or that nobody logged.
+4. Rolls logged after a recovery are just as safe, and nothing that a recovery cut off ever returns.
+5. A recovery that's interrupted, or can't read the disk, loses nothing.
+6. No lane waits forever: it's told that its roll is safe, or that the log has stopped.
+7. Busy lanes share flushes, so there are far fewer flushes than rolls.
