@@ -1,0 +1,57 @@
+// A slow and obvious version of the format, for tests to compare the real one with. It shares no
+// code with fragments.stet, not even the checksum.
+
+// The bytes of a log, and for each record, the size of the log once that record was in it.
+pub data Image { bytes: List<u8>, ends: List<Int> }
+
+pub fn image_of(records: [List<u8>]) -> Image {
+  var bytes = List<u8>(), ends = List<Int>(), checksum = u64(0)
+  for record in records {
+    while bytes.size % 512 > 500 { bytes.push(0) }
+
+    var written = 0
+    loop {
+      size = min(record.size - written, 512 - bytes.size % 512 - 11)
+      is_last = written + size == record.size
+      var checked: List<u8> = [u8(size % 256), u8(size / 256), if is_last { 2 } else { 1 }]
+      checked.extend(record[written..written + size])
+      checksum = crc64_by_bits(checksum, checked)
+      bytes.put_le64(checksum)
+      bytes.extend(checked)
+      written += size
+      if is_last { break }
+    }
+
+    ends.push(bytes.size)
+  }
+
+  Image { bytes, ends }
+}
+
+fn crc64_by_bits(earlier: u64, bytes: [u8]) -> u64 {
+  var register = ~earlier
+  for byte in bytes {
+    register ^= u64(byte)
+    for _ in 0..8 {
+      register = if register & 1 == 1 {
+        (register >> 1) ^ 0xc96c_5795_d787_0f42
+      } else {
+        register >> 1
+      }
+    }
+  }
+
+  ~register
+}
+
+// This is the published check value of CRC-64/XZ.
+expect crc64_by_bits(0, "123456789") == 0x995d_c9bb_df19_39fa
+
+// Generated lists of bytes are too short to cross blocks, so tests generate sizes instead.
+pub type RecordSize = Int where 0 <= it <= 1200
+pub type RecordSizes = List<RecordSize> where it.size <= 12
+
+// Records of these sizes, which differ from each other, and from one fragment to the next.
+pub fn records_of(sizes: [RecordSize]) -> List<List<u8>> {
+  List.filled_by(sizes.size, n => List.filled_by(sizes[n], i => u8((n * 37 + i) % 251)))
+}
