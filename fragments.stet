@@ -64,3 +64,77 @@ fn write_fragment(edit out: List<u8>, edit tail: Tail, kind: u8, payload: [u8]) 
   tail.size += header_size + payload.size
   out.store_le64(start, tail.checksum)
 }
+
+// Reads a log from its start, a block at a time.
+pub type Reader {
+  // The end of the last whole record, and how many records there were up to there.
+  pub readonly tail: Tail = Tail {},
+  pub readonly records: Size = 0,
+  // The end of the last good fragment, and the payloads that lie between `tail` and there.
+  position: Tail = Tail {},
+  unfinished: List<u8> = [],
+}
+
+pub fn Reader.new() -> Reader { Reader {} }
+
+// Calls `visit` with each record that ends in these bytes. They have to be the next whole blocks of
+// the log, or else all the rest of it. Returns false if it met something bad, which ends the log.
+pub fn Reader.read<E>(edit self, blocks: [u8], visit: fn([u8]) fails E) -> Bool fails E {
+  for block in blocks.chunks(block_size) {
+    if not @read_block(block, visit) { return false }
+  }
+
+  true
+}
+
+fn Reader.read_block<E>(edit self, block: [u8], visit: fn([u8]) fails E) -> Bool fails E {
+  require block.size <= block_size
+
+  var at = 0
+  while at < block.size {
+    rest = block[at..]
+    if block_size - at <= header_size {
+      @position.size += rest.size
+      return rest.all(byte => byte == 0)
+    }
+
+    fragment = parse_fragment(rest, @position.checksum) else return false
+    at += header_size + fragment.payload.size
+    @position.size += header_size + fragment.payload.size
+    @position.checksum = fragment.checksum
+
+    if not fragment.is_last {
+      @unfinished.extend(fragment.payload)
+      continue
+    }
+
+    // Most records have one fragment, and those needn't be copied.
+    if @unfinished.is_empty() {
+      visit(fragment.payload)
+    } else {
+      @unfinished.extend(fragment.payload)
+      visit(@unfinished)
+      @unfinished.clear()
+    }
+
+    @tail = @position
+    @records += 1
+  }
+
+  true
+}
+
+type Fragment { checksum: u64, is_last: Bool, payload: [u8] }
+
+// Returns the fragment that the bytes start with, unless it's cut short, it's damaged or it wasn't
+// written after the fragment whose checksum is `previous`.
+fn parse_fragment(bytes: [u8], previous: u64) -> Fragment? {
+  if bytes.size < header_size { return none }
+  end = header_size + Int(bytes.load_le16(size_offset))
+  kind = bytes[kind_offset]
+  if end > bytes.size or (kind != continues_record and kind != ends_record) { return none }
+
+  checksum = bytes.load_le64(0)
+  if checksum != crc.crc64(previous, bytes[checksum_size..end]) { return none }
+  Fragment { checksum, is_last: kind == ends_record, payload: bytes[header_size..end] }
+}

@@ -55,3 +55,15 @@ pub type RecordSizes = List<RecordSize> where it.size <= 12
 pub fn records_of(sizes: [RecordSize]) -> List<List<u8>> {
   List.filled_by(sizes.size, n => List.filled_by(sizes[n], i => u8((n * 37 + i) % 251)))
 }
+
+// How many records a recovery should find, if this log was written and the disk now holds `found`.
+// They're the ones that end before the first byte that's missing or different.
+pub fn Image.intact_count(self, found: [u8]) -> Size {
+  same = @bytes.common_prefix(found).size
+  @ends.count(end => end <= same)
+}
+
+// The size of the log that has just the first `count` records.
+pub fn Image.size_with(self, count: Size) -> Int {
+  if count == 0 { 0 } else { @ends[count - 1] }
+}
