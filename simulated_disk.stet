@@ -1,0 +1,161 @@
+// A disk in memory whose power can be cut. It has two parts, since a value that threads share can't
+// wait: a Platter holds the bytes, and a Drive makes flushes take time.
+//
+//     with Platter = SimulatedDisk.new([]), Storage = Drive { flush_time: 1ms } {
+//       …
+//       surviving = Platter.cut_power(seed)
+//     }
+//
+// The power never comes back to the same disk, so nothing from before a cut can carry on by
+// mistake. Make a new disk from the bytes that survived.
+
+pub module
+
+import random
+import tasks
+import ./storage { Storage }
+
+pub locked port Platter = SimulatedDisk
+
+type Change = write(Size, List<u8>) | truncate(Size)
+
+pub port type SimulatedDisk {
+  // What reads see. It's what `flushed` would be after all the `unflushed` changes.
+  current: List<u8>,
+  flushed: List<u8>,
+  unflushed: Deque<Change> = Deque(),
+  flushed_changes: Size = 0,
+  is_on: Bool = true,
+  calls_left: Size? = none,
+}
+
+// Returns a disk that holds these bytes, all of them flushed.
+pub fn SimulatedDisk.new(take bytes: List<u8>) -> SimulatedDisk {
+  SimulatedDisk { current: bytes, flushed: bytes }
+}
+
+// Lets this many more calls of Storage finish. The power fails in the middle of the next one.
+pub fn SimulatedDisk.cut_power_after(edit self, calls: Size) { @calls_left = calls }
+
+// Cuts the power if it's still on, and returns what's left on the disk. The seed decides what
+// happens to the changes that weren't flushed, so call it again to see another way it could have
+// gone.
+pub fn SimulatedDisk.cut_power(edit self, seed: Int) -> List<u8> {
+  @is_on = false
+
+  var rng = random.new(seed), surviving = copy @flushed
+  for change in @unflushed {
+    match change {
+      :truncate(size) => if rng.chance(0.5) { surviving.truncate(size) }
+      :write(at, bytes) => write_unreliably(edit surviving, at, bytes, edit rng)
+    }
+  }
+
+  surviving
+}
+
+// Breaks a write into pieces, each of which has its own fate. So a later piece may survive where an
+// earlier one left a hole, which has zeros or whatever was there before.
+fn write_unreliably(edit disk: List<u8>, at: Size, bytes: [u8], edit rng: random.Rng) {
+  var done = 0
+  while done < bytes.size {
+    left = bytes.size - done
+    size = if rng.chance(0.3) { left } else { 1 + rng.below(left) }
+    piece = bytes[done..done + size]
+    match rng.below(6) {
+      0 => {}
+      1 => overwrite(edit disk, at + done, rng.bytes(size))
+      2 => {
+        overwrite(edit disk, at + done, piece)
+        disk[at + done + rng.below(size)] ^= u8(1) << rng.below(8)
+      }
+      else => overwrite(edit disk, at + done, piece)
+    }
+
+    done += size
+  }
+}
+
+fn overwrite(edit disk: List<u8>, at: Size, bytes: [u8]) {
+  disk.grow_to(at + bytes.size, 0)
+  disk[at..at + bytes.size].copy_from(bytes)
+}
+
+fn apply(edit disk: List<u8>, change: Change) {
+  match change {
+    :write(at, bytes) => overwrite(edit disk, at, bytes)
+    :truncate(size) => disk.truncate(size)
+  }
+}
+
+const no_power = "the power is off"
+
+// Counts a call that's about to finish, and returns false if the power doesn't last that long.
+fn SimulatedDisk.finish_call(edit self) -> Bool {
+  if @calls_left is some(left) {
+    if left == 0 { @is_on = false } else { @calls_left = left - 1 }
+  }
+
+  @is_on
+}
+
+// A change that the power cut interrupts fails, but may still leave its mark.
+fn SimulatedDisk.make_change(edit self, take change: Change) -> Bool {
+  if not @is_on { return false }
+  apply(edit @current, change)
+  @unflushed.push_back(change)
+  @finish_call()
+}
+
+internal fn SimulatedDisk.size(edit self) -> Storage.size {
+  if @finish_call() { :ok(@current.size) } else { :failed(no_power) }
+}
+
+internal fn SimulatedDisk.read(edit self, at: Size, count: Size) -> Storage.read {
+  if not @finish_call() { return :failed(no_power) }
+  bytes = @current.slice(at, at + count) else return :failed("a read went past the end")
+  :ok(copy bytes)
+}
+
+internal fn SimulatedDisk.write(edit self, at: Size, bytes: [u8]) -> Storage.write {
+  // This catches a second log on the same disk, before it overwrites the first one's records.
+  if @is_on and at != @current.size { return :failed("a write wasn't at the end") }
+  if @make_change(:write(at, copy bytes)) { :done } else { :failed(no_power) }
+}
+
+internal fn SimulatedDisk.truncate(edit self, size: Size) -> Storage.truncate {
+  if @make_change(:truncate(size)) { :done } else { :failed(no_power) }
+}
+
+internal fn SimulatedDisk.change_count(self) -> Int { @flushed_changes + @unflushed.size }
+
+// Saves the first `changes` changes that the disk was ever given.
+internal fn SimulatedDisk.flush(edit self, changes: Int) -> Storage.flush {
+  if not @finish_call() { return :failed(no_power) }
+  while @flushed_changes < changes and @unflushed.pop_front() is some(change) {
+    apply(edit @flushed, change)
+    @flushed_changes += 1
+  }
+
+  :done
+}
+
+// Provides Storage from the Platter around it.
+pub data Drive { flush_time: Duration }
+
+pub Drive is Storage {
+  fn size(self) -> Storage.size uses Platter { Platter.size() }
+
+  fn read(self, at: Size, count: Size) -> Storage.read uses Platter { Platter.read(at, count) }
+
+  fn write(self, at: Size, bytes: [u8]) -> Storage.write uses Platter { Platter.write(at, bytes) }
+
+  fn truncate(self, size: Size) -> Storage.truncate uses Platter { Platter.truncate(size) }
+
+  // A flush saves nothing until it ends, and then only the changes from before it began.
+  fn flush(self) -> Storage.flush uses Platter, tasks {
+    changes = Platter.change_count()
+    if tasks.sleep(@flush_time) is not :woke { return :canceled }
+    Platter.flush(changes)
+  }
+}

@@ -1,0 +1,56 @@
+with Platter = SimulatedDisk.new([1, 2, 3]), Storage = Drive { flush_time: 1s }
+
+// What a cut could leave on the disk now.
+fn outcomes() -> List<List<u8>> { List.filled_by(300, seed => Platter.cut_power(seed)) }
+
+test "reads see changes at once" {
+  expect Storage.truncate(2) is :done
+  expect Storage.write(2, [8, 9]) is :done
+  expect Storage.size() is :ok(4)
+  expect Storage.read(1, 3) == :ok([2, 8, 9])
+  expect Storage.read(1, 4) is :failed(_)
+  expect Storage.write(3, [0]) is :failed(_)
+}
+
+test "a cut preserves what was flushed" (flushed: List<u8>, unflushed: List<u8>, seed: Int) {
+  expect Storage.write(3, flushed) is :done
+  expect Storage.flush() is :done
+  expect Storage.write(3 + flushed.size, unflushed) is :done
+  expect Platter.cut_power(seed).starts_with(concat([[1, 2, 3], flushed]))
+}
+
+test "a write that wasn't flushed may be kept, lost, torn, holed or garbled" {
+  expect Storage.write(3, [7, 7]) is :done
+  tails = outcomes().map(bytes => copy bytes[3..])
+  expect tails.has([7, 7]) and tails.has([]) and tails.has([7]) and tails.has([0, 7])
+  expect tails.any(tail => tail is [a, 7] and (a ^ 7).count_ones() == 1)
+  expect tails.any(tail => tail is [a, b] and a > 7 and b > 7)
+}
+
+test "a truncation that wasn't flushed may be undone, even under a later write" {
+  expect Storage.truncate(1) is :done
+  expect Storage.write(1, [9]) is :done
+  seen = outcomes()
+  expect seen.has([1]) and seen.has([1, 2, 3]) and seen.has([1, 9]) and seen.has([1, 9, 3])
+}
+
+test "a flush doesn't cover a write that's made while it runs" {
+  _ = tasks.all(
+    () => Storage.flush(),
+    () => {
+      _ = tasks.sleep(500ms)
+      Storage.write(3, [7])
+    },
+  )
+
+  expect outcomes().has([1, 2, 3])
+}
+
+test "the power can fail during a chosen call, and stays off" {
+  Platter.cut_power_after(1)
+  expect Storage.write(3, [7]) is :done
+  expect Storage.flush() is :failed(_)
+  expect Storage.size() is :failed(_) and Storage.read(0, 1) is :failed(_)
+  expect Storage.truncate(0) is :failed(_) and Storage.write(4, [7]) is :failed(_)
+  expect outcomes().has([1, 2, 3]) and outcomes().all(bytes => 3 <= bytes.size <= 4)
+}
