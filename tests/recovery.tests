@@ -1,0 +1,89 @@
+import lanelog { Recovery }
+import ../plain { RecordSizes, image_of, records_of }
+import ../simulated_disk { Drive, Platter, SimulatedDisk }
+import ../storage { Storage }
+
+with Platter = SimulatedDisk.new([]), Storage = Drive { flush_time: 1ms }
+
+fn put_on_disk(bytes: [u8]) {
+  expect Storage.write(0, bytes) is :done
+  expect Storage.flush() is :done
+}
+
+fn recover() -> (List<List<u8>>, Recovery) {
+  var records = List<List<u8>>()
+  log = lanelog.open(record => records.push(record))
+  (records, log.recovery)
+}
+
+// Expects that a power cut now would leave exactly these bytes.
+fn expect_flushed(bytes: [u8]) {
+  for seed in 0..20 { expect Platter.cut_power(seed) == bytes }
+}
+
+test "an empty disk is an empty log" {
+  expect recover() == ([], Recovery { records: 0, dropped_bytes: 0 })
+}
+
+test "a torn tail is cut off for good" (sizes: RecordSizes, lost: u8, junk: List<u8>) {
+  records = records_of(sizes)
+  image = image_of(records)
+  found = concat([image.bytes[..max(0, image.bytes.size - lost)], junk])
+  count = image.intact_count(found)
+  end = image.size_with(count)
+  put_on_disk(found)
+
+  (recovered, recovery) = recover()
+  expect recovered == records[..count]
+  expect recovery == Recovery { records: count, dropped_bytes: found.size - end }
+  expect_flushed(image.bytes[..end])
+}
+
+test "good records after a bad one are cut off too, across several reads" {
+  records = records_of(List.filled(130, 1200))
+  image = image_of(records)
+  var found = copy image.bytes
+  found[image.ends[70] + 600] ^= 1
+  put_on_disk(found)
+  expect recover().0 == records[..71]
+  expect_flushed(image.bytes[..image.ends[70]])
+}
+
+test "records that were never flushed are safe once they've been replayed" {
+  image = image_of(records_of([3, 700]))
+  expect Storage.write(0, image.bytes) is :done
+  expect recover().0.size == 2
+  expect_flushed(image.bytes)
+}
+
+test "a read that fails or comes up short isn't taken for the end of the log" {
+  image = image_of(records_of([3, 700]))
+  put_on_disk(image.bytes)
+  Storage.read.answer_next(each(:failed("loose cable"), :ok(copy image.bytes[..20]), :malformed))
+  expect recover() fails :disk_failed(_)
+  expect Storage.truncate never called
+}
+
+data Unreadable {}
+
+test "a replay that fails leaves the disk as it was" {
+  image = image_of(records_of([3, 700]))
+  put_on_disk(image.bytes)
+  expect lanelog.open(_ => fail Unreadable {}) fails Unreadable {}
+  expect_flushed(image.bytes)
+}
+
+test "a power cut at any point in a recovery loses nothing" (seed: Int) {
+  records = records_of([3, 700, 40])
+  image = image_of(records)
+  put_on_disk(image.bytes[..image.bytes.size - 1])
+
+  // It flushes, asks for the size, reads, truncates and flushes again.
+  Platter.cut_power_after(each(0..5))
+  expect recover() fails :disk_failed(_)
+
+  surviving = Platter.cut_power(seed)
+  with Platter = SimulatedDisk.new(surviving), Storage = Drive { flush_time: 1ms } {
+    expect recover().0 == records[..2]
+  }
+}
