@@ -3,6 +3,7 @@
 pub module
 
 import tasks
+import ./commit_queue { CommitQueue }
 import ./fragments
 import ./storage { Storage }
 
@@ -20,7 +21,15 @@ Error is Shown {
   }
 }
 
-pub type Log { tail: fragments.Tail, pub readonly recovery: Recovery }
+// The log that `append` adds to. Provide it with what `open` returns, around all of the threads.
+pub locked port Wal = Log
+
+// It's unique because two copies would write over each other's records.
+pub unique port type Log {
+  queue: CommitQueue,
+  batch_ended: tasks.Notify,
+  pub readonly recovery: Recovery,
+}
 
 // What `open` found: how many records, and how many bytes after them that it cut off.
 pub data Recovery { records: Size, dropped_bytes: Size }
@@ -48,7 +57,82 @@ pub fn open<E>(replay: fn([u8]) fails E) -> Log fails Error | E uses storage.Sto
   }
 
   recovery = Recovery { records: reader.records, dropped_bytes: size - reader.tail.size }
-  Log { tail: reader.tail, recovery }
+  Log {
+    queue: CommitQueue.new(reader.records, reader.tail),
+    batch_ended: tasks.Notify.new(),
+    recovery,
+  }
+}
+
+// Adds a record of any size to the log, and waits until it's safe from a power cut. Returns its
+// number, which is how many records a recovery will replay before it.
+//
+// If this fails, the record may or may not come back. Once it has failed with `:disk_failed` it
+// always will, until the log is opened again.
+pub fn append(record: [u8]) -> Size fails Error uses Wal, storage.Storage, tasks {
+  if tasks.is_canceled() { fail :canceled }
+
+  (number, batch_ended) = Wal.add(record)
+  :ok(step) = batch_ended.wait_for_item(() => Wal.next_step(number)) else fail :canceled
+  match step {
+    :acknowledge => {}
+    :lead => lead()
+    :give_up(reason) => fail :disk_failed(reason)
+  }
+
+  number
+}
+
+// Returns how many flushes `append` has finished since the log was opened.
+pub fn Log.flushes(self) -> Size { @queue.flushes }
+
+// If a panic or a limit stops the leader, this keeps the others from waiting for it forever.
+unique type Leadership {} cleanup Wal.stop("a flush was abandoned")
+
+// Flushes every record that's been added so far, or else stops the log.
+fn lead() fails Error {
+  leadership = Leadership {}
+
+  // The others are counting on the leader, so it carries on even if its own caller is canceled.
+  as_cleanup(commit_batch) catch e {
+    Wal.stop(if e is :disk_failed(reason) { reason } else { "a flush was canceled" })
+    leadership.cancel_cleanup()
+    fail e
+  }
+
+  leadership.cancel_cleanup()
+}
+
+fn commit_batch() fails Error {
+  batch = Wal.take_batch()
+  write(batch.at, batch.bytes)
+  flush()
+  Wal.finish_batch()
+}
+
+// These are the steps that hold the log's lock. A program has no use for their types, but every
+// type in a port's operations has to be public.
+
+pub type Batch = commit_queue.Batch
+pub type Step = commit_queue.Step
+
+internal fn Log.add(edit self, record: [u8]) -> (Size, tasks.Notify) fails Error {
+  if @queue.phase is :stopped(reason) { fail :disk_failed(reason) }
+  (@queue.add(record), @batch_ended)
+}
+
+internal fn Log.next_step(edit self, number: Size) -> Step? { @queue.next_step(number) }
+
+internal fn Log.take_batch(edit self) -> Batch { @queue.take_batch() }
+
+internal fn Log.finish_batch(edit self) uses tasks {
+  @queue.finish_batch()
+  @batch_ended.wake_all()
+}
+
+internal fn Log.stop(edit self, reason: Str) uses tasks {
+  @queue.stop(reason)
+  @batch_ended.wake_all()
 }
 
 // These turn each of Storage's answers, other than success, into a failure.
@@ -66,6 +150,14 @@ fn read(at: Size, count: Size) -> List<u8> fails Error {
     :ok(bytes) if bytes.size == count => bytes
     // A short read would look like a torn tail, and good records would be truncated.
     :ok(_) => fail :disk_failed("a read returned the wrong number of bytes")
+    :failed(reason) => fail :disk_failed(reason)
+    :timed_out | :canceled | :malformed => fail unanswered()
+  }
+}
+
+fn write(at: Size, bytes: [u8]) fails Error {
+  match Storage.write(at, bytes) {
+    :done => {}
     :failed(reason) => fail :disk_failed(reason)
     :timed_out | :canceled | :malformed => fail unanswered()
   }

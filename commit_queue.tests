@@ -1,0 +1,30 @@
+import ./plain { image_of }
+
+test "records that arrive during a flush share the next one" {
+  image = image_of([[1], [2], [3]])
+  var queue = CommitQueue.new(0, Tail {})
+  expect queue.add([1]) == 0
+  expect queue.next_step(0) == :lead
+  expect queue.take_batch() == Batch { at: 0, bytes: image.bytes[..12] }
+
+  expect queue.add([2]) == 1 and queue.add([3]) == 2
+  expect queue.next_step(1) is none and queue.next_step(2) is none
+  queue.finish_batch()
+  expect queue.next_step(0) == :acknowledge
+
+  expect queue.next_step(2) == :lead and queue.next_step(1) is none
+  expect queue.take_batch() == Batch { at: 12, bytes: image.bytes[12..] }
+  queue.finish_batch()
+  expect queue.next_step(1) == :acknowledge and queue.next_step(2) == :acknowledge
+  expect queue.flushes == 2
+}
+
+test "a stop refuses what wasn't flushed, but not what was" {
+  var queue = CommitQueue.new(5, Tail {})
+  expect queue.add([1]) == 5 and queue.next_step(5) == :lead
+  _ = queue.take_batch()
+  queue.stop("first")
+  queue.stop("second")
+  queue.finish_batch()
+  expect queue.next_step(4) == :acknowledge and queue.next_step(5) == :give_up("first")
+}

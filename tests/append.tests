@@ -1,0 +1,133 @@
+import cores
+import lanelog { Wal }
+import sim
+import tasks
+import ../plain { RecordSizes, image_of, records_of }
+import ../simulated_disk { Drive, Platter, SimulatedDisk }
+import ../storage { Storage }
+
+with Platter = SimulatedDisk.new([]), Storage = Drive { flush_time: 1s }
+
+fn open() -> lanelog.Log {
+  lanelog.open(_ => {})
+}
+
+test "an acknowledged record is on the disk" (sizes: RecordSizes, seed: Int) {
+  records = records_of(sizes)
+  with Wal = open() {
+    for number, record in records { expect lanelog.append(record) == number }
+  }
+
+  expect Platter.cut_power(seed) == image_of(records).bytes
+}
+
+test "a reopened log carries on where it left off" (first: RecordSizes, second: RecordSizes) {
+  records = records_of(first + second)
+  with Wal = open() {
+    for record in records[..first.size] { _ = lanelog.append(record) }
+  }
+
+  with Wal = open() {
+    for number in first.size..records.size { expect lanelog.append(records[number]) == number }
+  }
+
+  expect Platter.cut_power(0) == image_of(records).bytes
+}
+
+test "forty busy lanes share their flushes" {
+  with Wal = open() {
+    cores.each(40, lane => {
+      for roll in 0..20 { _ = lanelog.append([u8(lane), u8(roll)]) }
+    })
+
+    expect Wal.flushes() <= 41
+    expect Storage.flush.calls.size == Wal.flushes() + 1
+  }
+}
+
+test "a failed write or flush fails everyone who's waiting, and stops the log" {
+  with Wal = open() {
+    expect lanelog.append([1]) == 0
+    if each(true, false) {
+      Storage.write.answer_next(:failed("worn out"))
+    } else {
+      Storage.flush.answer_next(:failed("worn out"))
+    }
+
+    tasks.each_index(3, _ => { expect lanelog.append([2]) fails :disk_failed("worn out") })
+
+    // The disk would work again, but there may be a hole in the log.
+    expect lanelog.append([3]) fails :disk_failed("worn out")
+    expect Storage.write.calls.size == 2
+  }
+}
+
+// Appends a record after a delay, and gives up after `limit`.
+fn append_later(delay: Duration, limit: Duration, record: [u8]) -> Size? {
+  _ = tasks.sleep(delay)
+  tasks.limit_waits(limit, () => lanelog.append(record)) catch :canceled { return none }
+}
+
+test "a leader whose time runs out still finishes its flush" {
+  with Wal = open() {
+    answers = tasks.all(() => append_later(0s, 500ms, [1]), () => append_later(100ms, 1m, [2]))
+    expect answers == (0, 1)
+    expect lanelog.append([3]) == 2
+  }
+
+  expect Platter.cut_power(0) == image_of([[1], [2], [3]]).bytes
+}
+
+test "a flush that's still stuck 5 s after its leader's deadline stops the log" {
+  with Storage = Drive { flush_time: 1m }, Wal = open() {
+    expect append_later(0s, 1s, [1]) is none
+    expect lanelog.append([2]) fails :disk_failed("a flush was canceled")
+  }
+}
+
+test "a lane that gives up waiting doesn't hold up the rest" {
+  with Wal = open() {
+    answers = tasks.all(() => append_later(0s, 1m, [1]), () => append_later(100ms, 200ms, [2]))
+    expect answers == (0, none)
+    expect lanelog.append([3]) == 2
+  }
+
+  expect Platter.cut_power(0) == image_of([[1], [2], [3]]).bytes
+}
+
+test "a lane that's already canceled adds nothing" {
+  with Wal = open() {
+    tasks.limit_waits(1ms, () => {
+      _ = tasks.sleep(1s)
+      expect lanelog.append([1]) fails :canceled
+    })
+
+    expect lanelog.append([2]) == 0
+  }
+}
+
+// Passes calls on to the disk, except that a write panics after a second.
+type BuggyDriver {}
+
+BuggyDriver is Storage {
+  forward size, read, truncate, flush
+
+  fn write(self, _at: Size, _bytes: [u8]) -> Storage.write {
+    _ = tasks.sleep(1s)
+    panic("a bug in the driver")
+  }
+}
+
+test "a leader that panics doesn't leave the others waiting" {
+  sim.allow_panics(1)
+  with Storage = BuggyDriver {}, Wal = open() {
+    _ = tasks.all(
+      () => {
+        expect tasks.isolated(() => lanelog.append([1])) fails tasks.StopReport { .. }
+      },
+      () => {
+        expect append_later(100ms, 1m, [2]) fails :disk_failed("a flush was abandoned")
+      },
+    )
+  }
+}
