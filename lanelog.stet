@@ -76,7 +76,7 @@ pub fn append(record: [u8]) -> Size fails Error uses Wal, storage.Storage, tasks
   :ok(step) = batch_ended.wait_for_item(() => Wal.next_step(number)) else fail :canceled
   match step {
     :acknowledge => {}
-    :lead => lead()
+    :lead => lead(batch_ended)
     :give_up(reason) => fail :disk_failed(reason)
   }
 
@@ -90,7 +90,7 @@ pub fn Log.flushes(self) -> Size { @queue.flushes }
 unique type Leadership {} cleanup Wal.stop("a flush was abandoned")
 
 // Flushes every record that's been added so far, or else stops the log.
-fn lead() fails Error {
+fn lead(batch_ended: tasks.Notify) fails Error {
   leadership = Leadership {}
 
   // The others are counting on the leader, so it carries on even if its own caller is canceled.
@@ -100,6 +100,9 @@ fn lead() fails Error {
     fail e
   }
 
+  // The wake has to come after the lock is released. Otherwise the threads that it wakes take the
+  // leader's processor, and spin on the lock that it still holds.
+  batch_ended.wake_all()
   leadership.cancel_cleanup()
 }
 
@@ -125,10 +128,7 @@ internal fn Log.next_step(edit self, number: Size) -> Step? { @queue.next_step(n
 
 internal fn Log.take_batch(edit self) -> Batch { @queue.take_batch() }
 
-internal fn Log.finish_batch(edit self) uses tasks {
-  @queue.finish_batch()
-  @batch_ended.wake_all()
-}
+internal fn Log.finish_batch(edit self) { @queue.finish_batch() }
 
 internal fn Log.stop(edit self, reason: Str) uses tasks {
   @queue.stop(reason)
