@@ -3,6 +3,10 @@
 // Records are numbered from 0, in the order that they're in the log. There's no thread for
 // flushing. Instead one of the callers that are waiting becomes the leader, and flushes everyone's
 // records as one batch. Records that are added meanwhile wait for the next batch.
+//
+// That alone would split busy callers into two groups that take turns, since one group is always
+// just too late for the other's flush. So the queue remembers how many callers were waiting when
+// the last batch ended, and the next leader gives that many a moment to gather.
 
 import ./fragments { Tail }
 
@@ -16,6 +20,7 @@ pub type CommitQueue {
   pub readonly added: Size,
   pub readonly phase: Phase = :idle,
   pub readonly flushes: Size = 0,
+  expected: Size = 0,
   waiting: List<u8> = [],
   tail: Tail,
 }
@@ -52,6 +57,9 @@ pub fn CommitQueue.next_step(edit self, number: Size) -> Step? {
   }
 }
 
+// How many more records the next batch is expected to get. It's negative if it has more already.
+pub fn CommitQueue.missing(self) -> Int { @expected - (@added - @taken) }
+
 pub fn CommitQueue.take_batch(edit self) -> Batch {
   @taken = @added
   bytes = replace(edit @waiting, [])
@@ -61,6 +69,7 @@ pub fn CommitQueue.take_batch(edit self) -> Batch {
 // Records that the leader's batch has been flushed.
 pub fn CommitQueue.finish_batch(edit self) {
   if @phase is not :led { return }
+  @expected = @added - @safe
   @safe = @taken
   @flushes += 1
   @phase = :idle

@@ -25,11 +25,10 @@ Error is Shown {
 pub locked port Wal = Log
 
 // It's unique because two copies would write over each other's records.
-pub unique port type Log {
-  queue: CommitQueue,
-  batch_ended: tasks.Notify,
-  pub readonly recovery: Recovery,
-}
+pub unique port type Log { queue: CommitQueue, waits: Waits, pub readonly recovery: Recovery }
+
+// A leader waits on `gathered` for up to `gather_time`, and everyone else waits on `batch_ended`.
+pub type Waits { gather_time: Duration, gathered: tasks.Notify, batch_ended: tasks.Notify }
 
 // What `open` found: how many records, and how many bytes after them that it cut off.
 pub data Recovery { records: Size, dropped_bytes: Size }
@@ -38,7 +37,11 @@ pub data Recovery { records: Size, dropped_bytes: Size }
 // order, stops at the first bad or unfinished one, and truncates the disk there.
 //
 // If this fails, no record has been lost, but `replay` may have seen only the first few.
-pub fn open<E>(replay: fn([u8]) fails E) -> Log fails Error | E uses storage.Storage, tasks {
+//
+// `gather_time` is the longest that a flush is put off for the callers who were waiting at the end
+// of the last one, so that they can share this one too. Keep it shorter than a flush.
+pub fn open<E>(replay: fn([u8]) fails E, gather_time: Duration = 500us) -> Log fails Error | E
+    uses storage.Storage, tasks {
   // A program that stopped without a power cut may have left records that were never flushed.
   // Those mustn't be replayed now and then be lost.
   flush()
@@ -59,7 +62,7 @@ pub fn open<E>(replay: fn([u8]) fails E) -> Log fails Error | E uses storage.Sto
   recovery = Recovery { records: reader.records, dropped_bytes: size - reader.tail.size }
   Log {
     queue: CommitQueue.new(reader.records, reader.tail),
-    batch_ended: tasks.Notify.new(),
+    waits: Waits { gather_time, gathered: tasks.Notify.new(), batch_ended: tasks.Notify.new() },
     recovery,
   }
 }
@@ -72,11 +75,12 @@ pub fn open<E>(replay: fn([u8]) fails E) -> Log fails Error | E uses storage.Sto
 pub fn append(record: [u8]) -> Size fails Error uses Wal, storage.Storage, tasks {
   if tasks.is_canceled() { fail :canceled }
 
-  (number, batch_ended) = Wal.add(record)
-  :ok(step) = batch_ended.wait_for_item(() => Wal.next_step(number)) else fail :canceled
+  (number, completes_batch, waits) = Wal.add(record)
+  if completes_batch { waits.gathered.wake_all() }
+  :ok(step) = waits.batch_ended.wait_for_item(() => Wal.next_step(number)) else fail :canceled
   match step {
     :acknowledge => {}
-    :lead => lead(batch_ended)
+    :lead => lead(waits)
     :give_up(reason) => fail :disk_failed(reason)
   }
 
@@ -90,8 +94,9 @@ pub fn Log.flushes(self) -> Size { @queue.flushes }
 unique type Leadership {} cleanup Wal.stop("a flush was abandoned")
 
 // Flushes every record that's been added so far, or else stops the log.
-fn lead(batch_ended: tasks.Notify) fails Error {
+fn lead(waits: Waits) fails Error {
   leadership = Leadership {}
+  _ = waits.gathered.wait_until(waits.gather_time, () => Wal.has_gathered())
 
   // The others are counting on the leader, so it carries on even if its own caller is canceled.
   as_cleanup(commit_batch) catch e {
@@ -102,7 +107,7 @@ fn lead(batch_ended: tasks.Notify) fails Error {
 
   // The wake has to come after the lock is released. Otherwise the threads that it wakes take the
   // leader's processor, and spin on the lock that it still holds.
-  batch_ended.wake_all()
+  waits.batch_ended.wake_all()
   leadership.cancel_cleanup()
 }
 
@@ -119,10 +124,13 @@ fn commit_batch() fails Error {
 pub type Batch = commit_queue.Batch
 pub type Step = commit_queue.Step
 
-internal fn Log.add(edit self, record: [u8]) -> (Size, tasks.Notify) fails Error {
+internal fn Log.add(edit self, record: [u8]) -> (Size, Bool, Waits) fails Error {
   if @queue.phase is :stopped(reason) { fail :disk_failed(reason) }
-  (@queue.add(record), @batch_ended)
+  number = @queue.add(record)
+  (number, @queue.missing() == 0, @waits)
 }
+
+internal fn Log.has_gathered(self) -> Bool { @queue.missing() <= 0 }
 
 internal fn Log.next_step(edit self, number: Size) -> Step? { @queue.next_step(number) }
 
@@ -132,7 +140,7 @@ internal fn Log.finish_batch(edit self) { @queue.finish_batch() }
 
 internal fn Log.stop(edit self, reason: Str) uses tasks {
   @queue.stop(reason)
-  @batch_ended.wake_all()
+  @waits.batch_ended.wake_all()
 }
 
 // These turn each of Storage's answers, other than success, into a failure.

@@ -34,14 +34,39 @@ test "a reopened log carries on where it left off" (first: RecordSizes, second: 
   expect Platter.cut_power(0) == image_of(records).bytes
 }
 
-test "forty busy lanes share their flushes" {
-  with Wal = open() {
+test "forty busy lanes share each flush" {
+  with Wal = lanelog.open(_ => {}, gather_time: 500ms) {
     cores.each(40, lane => {
       for roll in 0..20 { _ = lanelog.append([u8(lane), u8(roll)]) }
     })
 
-    expect Wal.flushes() <= 41
+    // The first leader doesn't know yet that others are coming.
+    expect Wal.flushes() <= 21
     expect Storage.flush.calls.size == Wal.flushes() + 1
+  }
+}
+
+fn time_to_append() -> Duration {
+  start = Clock.monotonic()
+  _ = lanelog.append([0])
+  Clock.monotonic() - start
+}
+
+test "a lone lane waits only once for lanes that have left" {
+  sim.set_max_delay(0ms)
+  with Wal = lanelog.open(_ => {}, gather_time: 300ms) {
+    expect time_to_append() == 1s and time_to_append() == 1s
+    tasks.each_index(5, _ => { _ = lanelog.append([1]) })
+    expect time_to_append() == 1300ms
+    expect time_to_append() == 1s
+  }
+}
+
+test "a leader stops waiting as soon as the lanes have gathered" {
+  sim.set_max_delay(0ms)
+  with Wal = lanelog.open(_ => {}, gather_time: 300ms) {
+    tasks.each_index(5, _ => { _ = lanelog.append([1]) })
+    expect tasks.map_index(5, _ => time_to_append()).all(time => time == 1s)
   }
 }
 
