@@ -24,6 +24,21 @@ pub type CommitQueue {
   waiting: List<u8> = [],
   tail: Tail,
 }
+  claim @safe <= @taken <= @added and @waiting.size <= @tail.size
+  claim if @phase is :idle { @safe == @taken }
+
+  // Only the end of a flush makes a record safe, and nothing does once the log has stopped.
+  claim every method except [finish_batch] { @safe == old @safe }
+  claim every method {
+    if old @phase is :stopped(_) { @phase == old @phase and @safe == old @safe }
+  }
+
+  // No bytes are dropped from the queue, and no gap is left on the disk.
+  claim every method except [take_batch] {
+    (old @waiting).is_prefix_of(@waiting) and @next_write_at() == (old self).next_write_at()
+  }
+
+spec fn CommitQueue.next_write_at(self) -> Int { @tail.size - @waiting.size }
 
 // What a caller that has added a record should do next.
 pub type Step = acknowledge | lead | give_up(Text)
@@ -33,11 +48,16 @@ pub data Batch { at: Size, bytes: List<u8> }
 
 // Returns the queue for a log that has this many records, all flushed, and ends at `tail`.
 pub fn CommitQueue.new(records: Size, tail: Tail) -> CommitQueue {
+  claim result.safe == records and result.added == records and result.next_write_at() == tail.size
+
   CommitQueue { safe: records, taken: records, added: records, tail }
 }
 
 // Adds a record to the next batch, and returns its number.
 pub fn CommitQueue.add(edit self, record: [u8]) -> Size {
+  // The number is new, and isn't part of a flush that's already under way.
+  claim result == old @added and @added == result + 1 and result >= @taken
+
   fragments.write(edit @waiting, edit @tail, record)
   @added += 1
   @added - 1
@@ -46,6 +66,13 @@ pub fn CommitQueue.add(edit self, record: [u8]) -> Size {
 // Returns none if the record's caller has to wait for a leader. One that's told to lead has to call
 // `take_batch`, and then `finish_batch` or `stop`.
 pub fn CommitQueue.next_step(edit self, number: Size) -> Step? {
+  claim (result == :acknowledge) == (number < @safe)
+
+  // There's one leader at a time, and nobody waits unless there is one.
+  claim if result == :lead { old @phase is :idle and @phase is :led } else { @phase == old @phase }
+  claim if result is none { @phase is :led }
+  claim if result is some(:give_up(_)) { @phase is :stopped(_) }
+
   if number < @safe { return :acknowledge }
   match @phase {
     :stopped(reason) => :give_up(reason)
@@ -61,6 +88,12 @@ pub fn CommitQueue.next_step(edit self, number: Size) -> Step? {
 pub fn CommitQueue.missing(self) -> Int { @expected - (@added - @taken) }
 
 pub fn CommitQueue.take_batch(edit self) -> Batch {
+  require @phase is not :idle
+
+  claim @taken == @added and result.bytes == old @waiting
+  claim result.at == (old self).next_write_at()
+  claim @next_write_at() == result.at + result.bytes.size
+
   @taken = @added
   bytes = replace(edit @waiting, [])
   Batch { at: @tail.size - bytes.size, bytes }
@@ -68,6 +101,12 @@ pub fn CommitQueue.take_batch(edit self) -> Batch {
 
 // Records that the leader's batch has been flushed.
 pub fn CommitQueue.finish_batch(edit self) {
+  claim if old @phase is :led {
+    @safe == old @taken and @phase is :idle
+  } else {
+    @safe == old @safe
+  }
+
   if @phase is not :led { return }
   @expected = @added - @safe
   @safe = @taken
@@ -78,5 +117,7 @@ pub fn CommitQueue.finish_batch(edit self) {
 // Stops the log for good. After a write or a flush has failed, nobody knows what the disk holds,
 // and a recovery would never reach records that were written after a damaged one.
 pub fn CommitQueue.stop(edit self, reason: Str) {
+  claim @phase is :stopped(_)
+
   if @phase is not :stopped(_) { @phase = :stopped(reason) }
 }

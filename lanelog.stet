@@ -42,6 +42,18 @@ pub data Recovery { records: Size, dropped_bytes: Size }
 // of the last one, so that they can share this one too. Keep it shorter than a flush.
 pub fn open<E>(replay: fn([u8]) fails E, gather_time: Duration = 500us) -> Log fails Error | E
     uses storage.Storage, tasks {
+  // Whatever is replayed has been flushed, and so has any truncation.
+  claim before Storage.read { Storage.flush returned :done }
+  claim after Storage.truncate(_) returned :done { Storage.flush called }
+  claim if succeeds { last Storage.flush returned :done }
+
+  // Nothing is cut off unless every read was answered in full.
+  claim before Storage.truncate {
+    every Storage.read(_, count) returned answer { answer is :ok(bytes) and bytes.size == count }
+  }
+
+  claim Storage.write never called
+
   // A program that stopped without a power cut may have left records that were never flushed.
   // Those mustn't be replayed now and then be lost.
   flush()
@@ -73,18 +85,43 @@ pub fn open<E>(replay: fn([u8]) fails E, gather_time: Duration = 500us) -> Log f
 // If this fails, the record may or may not come back. Once it has failed with `:disk_failed` it
 // always will, until the log is opened again.
 pub fn append(record: [u8]) -> Size fails Error uses Wal, storage.Storage, tasks {
+  // It's only acknowledged if the queue says so, or if this call saw a batch through itself.
+  claim if succeeds {
+    last Wal.next_step(result) returned :acknowledge or Wal.finish_batch called
+  }
+
+  // A batch only counts as finished once all of it has been written and then flushed.
+  claim before Storage.write(at, bytes) {
+    last Wal.take_batch returned batch and batch.at == at and batch.bytes == bytes
+  }
+
+  claim before Storage.flush { last Storage.write returned :done }
+  claim before Wal.finish_batch { last Storage.flush returned :done }
+  claim Wal.take_batch.calls.size <= 1 and Storage.write.calls.size <= 1
+  claim before Wal.take_batch { last Wal.next_step returned :lead }
+
+  // A leader always hands over.
+  claim after Wal.next_step(_) returned :lead { Wal.finish_batch called or Wal.stop called }
+  claim Storage.truncate never called
+
   if tasks.is_canceled() { fail :canceled }
 
   (number, completes_batch, waits) = Wal.add(record)
   if completes_batch { waits.gathered.wake_all() }
-  :ok(step) = waits.batch_ended.wait_for_item(() => Wal.next_step(number)) else fail :canceled
-  match step {
+  match wait_for_step(number, waits) {
     :acknowledge => {}
     :lead => lead(waits)
     :give_up(reason) => fail :disk_failed(reason)
   }
 
   number
+}
+
+fn wait_for_step(number: Size, waits: Waits) -> Step fails Error {
+  loop {
+    if Wal.next_step(number) is some(step) { return step }
+    if waits.batch_ended.wait() is not :woke { fail :canceled }
+  }
 }
 
 // Returns how many flushes `append` has finished since the log was opened.
