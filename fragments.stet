@@ -129,6 +129,19 @@ type Fragment { checksum: u64, is_last: Bool, payload: [u8] }
 // Returns the fragment that the bytes start with, unless it's cut short, it's damaged or it wasn't
 // written after the fragment whose checksum is `previous`.
 fn parse_fragment(bytes: [u8], previous: u64) -> Fragment? {
+  claim never panics
+
+  // What it returns is all there, and is what the stored checksum vouches for.
+  claim if result is some(found) {
+    end = header_size + found.payload.size
+    end <= bytes.size
+      and found.payload == bytes[header_size..end]
+      and bytes.le16(size_offset) == u16.of(found.payload.size)
+      and found.is_last == (bytes[kind_offset] == ends_record)
+      and bytes.le64(0) == found.checksum
+      and found.checksum == crc.crc64(previous, bytes[checksum_size..end])
+  }
+
   if bytes.size < header_size { return none }
   end = header_size + Int(bytes.load_le16(size_offset))
   kind = bytes[kind_offset]

@@ -85,6 +85,9 @@ pub fn open<E>(replay: fn([u8]) fails E, gather_time: Duration = 500us) -> Log f
 // If this fails, the record may or may not come back. Once it has failed with `:disk_failed` it
 // always will, until the log is opened again.
 pub fn append(record: [u8]) -> Size fails Error uses Wal, storage.Storage, tasks {
+  claim if succeeds { last Wal.add(record) returned added and added.0 == result }
+  claim Wal.add.calls.size <= 1
+
   // It's only acknowledged if the queue says so, or if this call saw a batch through itself.
   claim if succeeds {
     last Wal.next_step(result) returned :acknowledge or Wal.finish_batch called
