@@ -12,3 +12,14 @@
 5. A recovery that's interrupted, or can't read the disk, loses nothing.
 6. No lane waits forever: it's told that its roll is safe, or that the log has stopped.
 7. Busy lanes share flushes, so there are far fewer flushes than rolls.
+
+## Other rules
+- A record may be empty, and has no limit on its size.
+- The padding before a record counts as part of it, so damage there ends the log too.
+- A disk that holds something other than a log is truncated to nothing when it's opened.
+- If `replay` fails, `open` fails in the same way and truncates nothing.
+- One failed write or flush fails every append that's waiting, and all later ones, until the log is opened again. So does a panic in the middle of a flush.
+- An append that's already canceled adds nothing. One that's canceled while it waits fails with `:canceled`, and its record goes out with the next flush.
+- An append that's flushing for the others carries on for up to 5 s past its own cancel or deadline. If the disk takes longer still, the log stops.
+- There's no other time limit, so a disk that never answers holds up the lanes until their own deadlines.
+- The log only grows. There are no checkpoints.

@@ -33,6 +33,12 @@ pub type CommitQueue {
     if old @phase is :stopped(_) { @phase == old @phase and @safe == old @safe }
   }
 
+  // A batch doesn't grow once it's been taken, and no new leader starts until it has finished.
+  claim every method except [take_batch] { @taken == old @taken }
+  claim every method except [finish_batch] {
+    if @phase is :idle { old @phase is :idle }
+  }
+
   // No bytes are dropped from the queue, and no gap is left on the disk.
   claim every method except [take_batch] {
     (old @waiting).is_prefix_of(@waiting) and @next_write_at() == (old self).next_write_at()

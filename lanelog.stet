@@ -46,6 +46,9 @@ pub fn open<E>(replay: fn([u8]) fails E, gather_time: Duration = 500us) -> Log f
   claim before Storage.read { Storage.flush returned :done }
   claim after Storage.truncate(_) returned :done { Storage.flush called }
   claim if succeeds { last Storage.flush returned :done }
+  claim if succeeds {
+    every Storage.truncate(_) returned answer { answer is :done }
+  }
 
   // Nothing is cut off unless every read was answered in full.
   claim before Storage.truncate {

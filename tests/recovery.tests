@@ -49,6 +49,16 @@ test "good records after a bad one are cut off too, across several reads" {
   expect_flushed(image.bytes[..image.ends[70]])
 }
 
+test "recovery doesn't pick up again after a gap, even if what follows would fit" {
+  records = records_of([501, 501])
+  image = image_of(records)
+
+  // The second block is moved to the start of the second read.
+  put_on_disk(concat([image.bytes[..512], List.filled(127 * 512, u8(0)), image.bytes[512..]]))
+  expect recover().0 == records[..1]
+  expect_flushed(image.bytes[..512])
+}
+
 test "records that were never flushed are safe once they've been replayed" {
   image = image_of(records_of([3, 700]))
   expect Storage.write(0, image.bytes) is :done
