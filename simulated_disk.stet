@@ -17,12 +17,13 @@ import ./storage { Storage }
 
 pub locked port Platter = SimulatedDisk
 
-type Change = write(Size, List<u8>) | truncate(Size)
+// A change that hasn't been flushed, with what it takes to undo it. A write is always at the end,
+// so it's undone by cutting its bytes off again.
+type Change = write(Size) | truncate(Size, List<u8>)
 
 pub port type SimulatedDisk {
-  // What reads see. It's what `flushed` would be after all the `unflushed` changes.
+  // What reads see. Undoing the `unflushed` changes gives what was flushed, so that needs no copy.
   current: List<u8>,
-  flushed: List<u8>,
   unflushed: Deque<Change> = Deque(),
   flushed_changes: Size = 0,
   is_on: Bool = true,
@@ -30,9 +31,7 @@ pub port type SimulatedDisk {
 }
 
 // Returns a disk that holds these bytes, all of them flushed.
-pub fn SimulatedDisk.new(take bytes: List<u8>) -> SimulatedDisk {
-  SimulatedDisk { current: bytes, flushed: bytes }
-}
+pub fn SimulatedDisk.new(take bytes: List<u8>) -> SimulatedDisk { SimulatedDisk { current: bytes } }
 
 // Lets this many more calls of Storage finish. The power fails in the middle of the next one.
 pub fn SimulatedDisk.cut_power_after(edit self, calls: Size) { @calls_left = calls }
@@ -43,11 +42,23 @@ pub fn SimulatedDisk.cut_power_after(edit self, calls: Size) { @calls_left = cal
 pub fn SimulatedDisk.cut_power(edit self, seed: Int) -> List<u8> {
   @is_on = false
 
-  var rng = random.new(seed), surviving = copy @flushed
+  // Goes back to what was flushed, and sets aside the bytes of each write, the latest first.
+  var surviving = copy @current, written = List<List<u8>>()
+  for i in reverse 0..@unflushed.size {
+    match @unflushed[i] {
+      :truncate(_, removed) => surviving.extend(removed)
+      :write(at) => written.push(surviving.split_off(at))
+    }
+  }
+
+  var rng = random.new(seed)
   for change in @unflushed {
     match change {
-      :truncate(size) => if rng.chance(0.5) { surviving.truncate(size) }
-      :write(at, bytes) => write_unreliably(edit surviving, at, bytes, edit rng)
+      :truncate(size, _) => if rng.chance(0.5) { surviving.truncate(size) }
+      :write(at) => {
+        bytes = written.pop() else panic("each write was undone")
+        write_unreliably(edit surviving, at, bytes, edit rng)
+      }
     }
   }
 
@@ -81,13 +92,6 @@ fn overwrite(edit disk: List<u8>, at: Size, bytes: [u8]) {
   disk[at..at + bytes.size].copy_from(bytes)
 }
 
-fn apply(edit disk: List<u8>, change: Change) {
-  match change {
-    :write(at, bytes) => overwrite(edit disk, at, bytes)
-    :truncate(size) => disk.truncate(size)
-  }
-}
-
 const no_power = "the power is off"
 
 // Counts a call that's about to finish, and returns false if the power doesn't last that long.
@@ -100,9 +104,7 @@ fn SimulatedDisk.finish_call(edit self) -> Bool {
 }
 
 // A change that the power cut interrupts fails, but may still leave its mark.
-fn SimulatedDisk.make_change(edit self, take change: Change) -> Bool {
-  if not @is_on { return false }
-  apply(edit @current, change)
+fn SimulatedDisk.finish_change(edit self, take change: Change) -> Bool {
   @unflushed.push_back(change)
   @finish_call()
 }
@@ -118,13 +120,18 @@ internal fn SimulatedDisk.read(edit self, at: Size, count: Size) -> Storage.read
 }
 
 internal fn SimulatedDisk.write(edit self, at: Size, bytes: [u8]) -> Storage.write {
+  if not @is_on { return :failed(no_power) }
+
   // This catches a second log on the same disk, before it overwrites the first one's records.
-  if @is_on and at != @current.size { return :failed("a write wasn't at the end") }
-  if @make_change(:write(at, copy bytes)) { :done } else { :failed(no_power) }
+  if at != @current.size { return :failed("a write wasn't at the end") }
+  @current.extend(bytes)
+  if @finish_change(:write(at)) { :done } else { :failed(no_power) }
 }
 
 internal fn SimulatedDisk.truncate(edit self, size: Size) -> Storage.truncate {
-  if @make_change(:truncate(size)) { :done } else { :failed(no_power) }
+  if not @is_on { return :failed(no_power) }
+  removed = @current.split_off(min(size, @current.size))
+  if @finish_change(:truncate(size, removed)) { :done } else { :failed(no_power) }
 }
 
 internal fn SimulatedDisk.change_count(self) -> Int { @flushed_changes + @unflushed.size }
@@ -132,10 +139,7 @@ internal fn SimulatedDisk.change_count(self) -> Int { @flushed_changes + @unflus
 // Saves the first `changes` changes that the disk was ever given.
 internal fn SimulatedDisk.flush(edit self, changes: Int) -> Storage.flush {
   if not @finish_call() { return :failed(no_power) }
-  while @flushed_changes < changes and @unflushed.pop_front() is some(change) {
-    apply(edit @flushed, change)
-    @flushed_changes += 1
-  }
+  while @flushed_changes < changes and @unflushed.pop_front() is not none { @flushed_changes += 1 }
 
   :done
 }

@@ -54,3 +54,66 @@ test "the power can fail during a chosen call, and stays off" {
   expect Storage.truncate(0) is :failed(_) and Storage.write(4, [7]) is :failed(_)
   expect outcomes().has([1, 2, 3]) and outcomes().all(bytes => 3 <= bytes.size <= 4)
 }
+
+// The plain version of the disk, which keeps what was flushed as a second copy. It shares only the
+// tearing of a write with the real one.
+type PlainChange = write(Size, List<u8>) | truncate(Size)
+
+type PlainDisk { flushed: List<u8>, unflushed: List<PlainChange> = [] }
+
+fn PlainDisk.after(self, changes: Size) -> List<u8> {
+  var bytes = copy @flushed
+  for change in @unflushed[..changes] {
+    match change {
+      :write(_, written) => bytes.extend(written)
+      :truncate(size) => bytes.truncate(size)
+    }
+  }
+
+  bytes
+}
+
+fn PlainDisk.cut_power(self, seed: Int) -> List<u8> {
+  var rng = random.new(seed), surviving = copy @flushed
+  for change in @unflushed {
+    match change {
+      :truncate(size) => if rng.chance(0.5) { surviving.truncate(size) }
+      :write(at, bytes) => write_unreliably(edit surviving, at, bytes, edit rng)
+    }
+  }
+
+  surviving
+}
+
+// A flush leaves out this many of the latest changes, as if they were made while it ran.
+type DiskStep = write(List<u8>) | truncate(u8) | flush(LateChanges)
+type LateChanges = Int where 0 <= it <= 3
+
+test "the disk agrees with the plain version" (start: List<u8>, steps: List<DiskStep>, seed: Int) {
+  var disk = SimulatedDisk.new(start), plain = PlainDisk { flushed: start }
+  for step in steps {
+    match step {
+      :write(bytes) => {
+        at = plain.after(plain.unflushed.size).size
+        expect disk.write(at, bytes) is :done
+        plain.unflushed.push(:write(at, bytes))
+      }
+      :truncate(size) => {
+        expect disk.truncate(size) is :done
+        plain.unflushed.push(:truncate(size))
+      }
+      :flush(late) => {
+        expect disk.flush(disk.change_count() - late) is :done
+        saved = max(plain.unflushed.size - late, 0)
+        plain.flushed = plain.after(saved)
+        plain.unflushed.remove_range(0, saved)
+      }
+    }
+
+    seen = plain.after(plain.unflushed.size)
+    expect disk.size() == :ok(seen.size) and disk.read(0, seen.size) == :ok(seen)
+
+    var unlucky = copy disk
+    expect unlucky.cut_power(seed) == plain.cut_power(seed)
+  }
+}
