@@ -6,11 +6,12 @@
 //
 // That alone would split busy callers into two groups that take turns, since one group is always
 // just too late for the other's flush. So the queue remembers how many callers were waiting when
-// the last batch ended, and the next leader gives that many a moment to gather.
+// the last batch ended, and gives that many a moment to gather. The first of them keeps the time,
+// but the last one leads, since it's awake already. The timekeeper only leads if time runs out.
 
 import ./fragments { Tail }
 
-pub type Phase = idle | led | stopped(Text)
+pub type Phase = idle | gathering | led | stopped(Text)
 
 // The records numbered below `safe` have been flushed. Those from there up to `taken` are in the
 // leader's batch, and the bytes of the rest, up to `added`, are in `waiting`.
@@ -25,7 +26,7 @@ pub type CommitQueue {
   tail: Tail,
 }
   claim @safe <= @taken <= @added and @waiting.size <= @tail.size
-  claim if @phase is :idle { @safe == @taken }
+  claim if @phase is :idle | :gathering { @safe == @taken }
 
   // Only the end of a flush makes a record safe, and nothing does once the log has stopped.
   claim every method except [finish_batch] { @safe == old @safe }
@@ -36,7 +37,7 @@ pub type CommitQueue {
   // A batch doesn't grow once it's been taken, and no new leader starts until it has finished.
   claim every method except [take_batch] { @taken == old @taken }
   claim every method except [finish_batch] {
-    if @phase is :idle { old @phase is :idle }
+    if old @phase is :led { @phase is :led | :stopped(_) }
   }
 
   // No bytes are dropped from the queue, and no gap is left on the disk.
@@ -47,7 +48,7 @@ pub type CommitQueue {
 spec fn CommitQueue.next_write_at(self) -> Int { @tail.size - @waiting.size }
 
 // What a caller that has added a record should do next.
-pub type Step = acknowledge | lead | give_up(Text)
+pub type Step = acknowledge | keep_time | lead | give_up(Text)
 
 // Bytes for the leader to write and flush.
 pub data Batch { at: Size, bytes: List<u8> }
@@ -69,32 +70,49 @@ pub fn CommitQueue.add(edit self, record: [u8]) -> Size {
   @added - 1
 }
 
-// Returns none if the record's caller has to wait for a leader. One that's told to lead has to call
-// `take_batch`, and then `finish_batch` or `stop`.
+// Returns none if the record's caller has to wait for a batch to end. One that's told to keep time
+// has to call `end_gathering` if the batch hasn't ended when its time is up. One that's told to
+// lead has to call `take_batch`, and then `finish_batch` or `stop`.
 pub fn CommitQueue.next_step(edit self, number: Size) -> Step? {
   claim (result == :acknowledge) == (number < @safe)
 
-  // There's one leader at a time, and nobody waits unless there is one.
-  claim if result == :lead { old @phase is :idle and @phase is :led } else { @phase == old @phase }
-  claim if result is none { @phase is :led }
+  // There's one leader at a time, and nobody waits unless there's a leader or a timekeeper.
+  claim match result {
+    some(:lead) => old @phase is :idle | :gathering and @phase is :led
+    some(:keep_time) => old @phase is :idle and @phase is :gathering
+    else => @phase == old @phase
+  }
+
+  claim if result is none { @phase is :gathering | :led }
   claim if result is some(:give_up(_)) { @phase is :stopped(_) }
 
   if number < @safe { return :acknowledge }
   match @phase {
     :stopped(reason) => :give_up(reason)
-    :led => none
-    :idle => {
+    :idle | :gathering if @added - @taken >= @expected => {
       @phase = :led
       :lead
     }
+    :idle => {
+      @phase = :gathering
+      :keep_time
+    }
+    :gathering | :led => none
   }
 }
 
-// How many more records the next batch is expected to get. It's negative if it has more already.
-pub fn CommitQueue.missing(self) -> Int { @expected - (@added - @taken) }
+// Whether this record's batch is still waiting for other callers.
+pub fn CommitQueue.is_gathering(self, number: Size) -> Bool {
+  @phase is :gathering and number >= @taken
+}
+
+// Gives up on the callers that haven't come, so that the next one to ask is told to lead.
+pub fn CommitQueue.end_gathering(edit self, number: Size) {
+  if @is_gathering(number) { @expected = 0 }
+}
 
 pub fn CommitQueue.take_batch(edit self) -> Batch {
-  require @phase is not :idle
+  require @phase is :led | :stopped(_)
 
   claim @taken == @added and result.bytes == old @waiting
   claim result.at == (old self).next_write_at()

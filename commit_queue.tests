@@ -12,11 +12,32 @@ test "records that arrive during a flush share the next one" {
   queue.finish_batch()
   expect queue.next_step(0) == :acknowledge
 
+  // Three callers were waiting, so the first gets a moment to come back.
+  expect queue.next_step(2) == :keep_time and queue.next_step(1) is none
+  queue.end_gathering(2)
   expect queue.next_step(2) == :lead and queue.next_step(1) is none
   expect queue.take_batch() == Batch { at: 12, bytes: image.bytes[12..] }
   queue.finish_batch()
   expect queue.next_step(1) == :acknowledge and queue.next_step(2) == :acknowledge
   expect queue.flushes == 2
+}
+
+test "the caller that completes a batch leads it" {
+  var queue = CommitQueue.new(0, Tail {})
+  expect queue.add([0]) == 0 and queue.add([1]) == 1 and queue.next_step(0) == :lead
+  _ = queue.take_batch()
+  queue.finish_batch()
+
+  expect queue.add([2]) == 2 and queue.next_step(2) == :keep_time
+  expect queue.add([3]) == 3 and queue.next_step(3) == :lead
+  expect not queue.is_gathering(2) and queue.next_step(2) is none
+  _ = queue.take_batch()
+  queue.finish_batch()
+
+  // A timekeeper that wakes late doesn't cut the next batch short.
+  expect queue.add([4]) == 4 and queue.next_step(4) == :keep_time
+  queue.end_gathering(2)
+  expect queue.next_step(2) == :acknowledge and queue.next_step(4) is none
 }
 
 test "a stop refuses what wasn't flushed, but not what was" {

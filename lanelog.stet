@@ -27,8 +27,11 @@ pub locked port Wal = Log
 // It's unique because two copies would write over each other's records.
 pub unique port type Log { queue: CommitQueue, waits: Waits, pub readonly recovery: Recovery }
 
-// A leader waits on `gathered` for up to `gather_time`, and everyone else waits on `batch_ended`.
-pub type Waits { gather_time: Duration, gathered: tasks.Notify, batch_ended: tasks.Notify }
+// Everyone waits on `batch_ended`, and a timekeeper does so for up to `gather_time`.
+//
+// One key for all is the fastest. A tree of keys, in which lanes wake each other, shortens some of
+// their sleeps, and the runtime then has them spin while others are waiting for a processor.
+pub type Waits { gather_time: Duration, batch_ended: tasks.Notify }
 
 // What `open` found: how many records, and how many bytes after them that it cut off.
 pub data Recovery { records: Size, dropped_bytes: Size }
@@ -77,7 +80,7 @@ pub fn open<E>(replay: fn([u8]) fails E, gather_time: Duration = 500us) -> Log f
   recovery = Recovery { records: reader.records, dropped_bytes: size - reader.tail.size }
   Log {
     queue: CommitQueue.new(reader.records, reader.tail),
-    waits: Waits { gather_time, gathered: tasks.Notify.new(), batch_ended: tasks.Notify.new() },
+    waits: Waits { gather_time, batch_ended: tasks.Notify.new() },
     recovery,
   }
 }
@@ -112,26 +115,35 @@ pub fn append(record: [u8]) -> Size fails Error uses Wal, storage.Storage, tasks
 
   if tasks.is_canceled() { fail :canceled }
 
-  (number, completes_batch, waits) = Wal.add(record)
-  if completes_batch { waits.gathered.wake_all() }
-  match wait_for_step(number, waits) {
-    :acknowledge => {}
-    :lead => lead(waits)
-    :give_up(reason) => fail :disk_failed(reason)
-  }
-
-  number
-}
-
-fn wait_for_step(number: Size, waits: Waits) -> Step fails Error {
+  (number, waits) = Wal.add(record)
   loop {
-    if Wal.next_step(number) is some(step) { return step }
-    if waits.batch_ended.wait() is not :woke { fail :canceled }
+    match Wal.next_step(number) {
+      some(:acknowledge) => return number
+      some(:lead) => {
+        lead(waits)
+        return number
+      }
+      some(:keep_time) => keep_time(number, waits)
+      some(:give_up(reason)) => fail :disk_failed(reason)
+      none => if waits.batch_ended.wait() is not :woke { fail :canceled }
+    }
   }
 }
 
 // Returns how many flushes `append` has finished since the log was opened.
 pub fn Log.flushes(self) -> Size { @queue.flushes }
+
+// If a panic or a limit stops the timekeeper, this has one of the others lead.
+unique type Timekeeping { number: Size } cleanup Wal.abandon_gathering(number)
+
+// Gives the other callers time to gather. Usually the last of them leads, and this returns when the
+// batch has ended. If time runs out first, or this caller is canceled, the gathering ends.
+fn keep_time(number: Size, waits: Waits) {
+  timekeeping = Timekeeping { number }
+  is_led = waits.batch_ended.wait_until(waits.gather_time, () => not Wal.is_gathering(number))
+  if not is_led { Wal.end_gathering(number) }
+  timekeeping.cancel_cleanup()
+}
 
 // If a panic or a limit stops the leader, this keeps the others from waiting for it forever.
 unique type Leadership {} cleanup Wal.stop("a flush was abandoned")
@@ -139,7 +151,9 @@ unique type Leadership {} cleanup Wal.stop("a flush was abandoned")
 // Flushes every record that's been added so far, or else stops the log.
 fn lead(waits: Waits) fails Error {
   leadership = Leadership {}
-  _ = waits.gathered.wait_until(waits.gather_time, () => Wal.has_gathered())
+
+  // Any other tasks on this thread that are about to append can still join the batch.
+  _ = tasks.sleep(0s)
 
   // The others are counting on the leader, so it carries on even if its own caller is canceled.
   as_cleanup(commit_batch) catch e {
@@ -167,13 +181,19 @@ fn commit_batch() fails Error {
 pub type Batch = commit_queue.Batch
 pub type Step = commit_queue.Step
 
-internal fn Log.add(edit self, record: [u8]) -> (Size, Bool, Waits) fails Error {
+internal fn Log.add(edit self, record: [u8]) -> (Size, Waits) fails Error {
   if @queue.phase is :stopped(reason) { fail :disk_failed(reason) }
-  number = @queue.add(record)
-  (number, @queue.missing() == 0, @waits)
+  (@queue.add(record), @waits)
 }
 
-internal fn Log.has_gathered(self) -> Bool { @queue.missing() <= 0 }
+internal fn Log.is_gathering(self, number: Size) -> Bool { @queue.is_gathering(number) }
+
+internal fn Log.end_gathering(edit self, number: Size) { @queue.end_gathering(number) }
+
+internal fn Log.abandon_gathering(edit self, number: Size) uses tasks {
+  @queue.end_gathering(number)
+  @waits.batch_ended.wake_all()
+}
 
 internal fn Log.next_step(edit self, number: Size) -> Step? { @queue.next_step(number) }
 

@@ -70,6 +70,16 @@ test "a leader stops waiting as soon as the lanes have gathered" {
   }
 }
 
+test "a lane that's canceled while the others gather still flushes for them" {
+  sim.set_max_delay(0ms)
+  with Wal = lanelog.open(_ => {}, gather_time: 10m) {
+    tasks.each_index(5, _ => { _ = lanelog.append([1]) })
+    start = Clock.monotonic()
+    answers = tasks.all(() => append_later(0s, 500ms, [2]), () => append_later(100ms, 1m, [3]))
+    expect answers == (5, 6) and Clock.monotonic() - start == 1500ms
+  }
+}
+
 test "a failed write or flush fails everyone who's waiting, and stops the log" {
   with Wal = open() {
     expect lanelog.append([1]) == 0
@@ -155,4 +165,26 @@ test "a leader that panics doesn't leave the others waiting" {
       },
     )
   }
+}
+
+test "a lane that's stopped while the others gather doesn't leave them waiting" {
+  sim.allow_panics(1)
+  with Wal = lanelog.open(_ => {}, gather_time: 10m) {
+    tasks.each_index(5, _ => { _ = lanelog.append([1]) })
+    _ = tasks.all(
+      () => {
+        expect tasks.isolated(append_until_panic) fails tasks.StopReport { .. }
+      },
+      () => { expect append_later(100ms, 1m, [3]) == 6 },
+    )
+  }
+}
+
+fn append_until_panic() {
+  _ = tasks.all(
+    () => lanelog.append([2]),
+    () => {
+      if tasks.sleep(500ms) is :woke { panic("a bug in the lane") }
+    },
+  )
 }
