@@ -11,10 +11,14 @@
 
 import ./fragments { Tail }
 
+// Each batch starts with this much room, so that adding a record seldom has to allocate.
+const batch_capacity = 4096
+
 pub type Phase = idle | gathering | led | stopped(Text)
 
 // The records numbered below `safe` have been flushed. Those from there up to `taken` are in the
-// leader's batch, and the bytes of the rest, up to `added`, are in `waiting`.
+// leader's batch, and the bytes of the rest, up to `added`, are in `waiting`, without their
+// checksums. Those bytes go at `next_write_at`, and `checksum` is the last one that was flushed.
 pub type CommitQueue {
   pub readonly safe: Size,
   pub readonly taken: Size,
@@ -23,9 +27,10 @@ pub type CommitQueue {
   pub readonly flushes: Size = 0,
   expected: Size = 0,
   waiting: List<u8> = [],
-  tail: Tail,
+  next_write_at: Size,
+  checksum: u64,
 }
-  claim @safe <= @taken <= @added and @waiting.size <= @tail.size
+  claim @safe <= @taken <= @added
   claim if @phase is :idle | :gathering { @safe == @taken }
 
   // Only the end of a flush makes a record safe, and nothing does once the log has stopped.
@@ -42,22 +47,26 @@ pub type CommitQueue {
 
   // No bytes are dropped from the queue, and no gap is left on the disk.
   claim every method except [take_batch] {
-    (old @waiting).is_prefix_of(@waiting) and @next_write_at() == (old self).next_write_at()
+    (old @waiting).is_prefix_of(@waiting) and @next_write_at == old @next_write_at
   }
-
-spec fn CommitQueue.next_write_at(self) -> Int { @tail.size - @waiting.size }
 
 // What a caller that has added a record should do next.
 pub type Step = acknowledge | keep_time | lead | give_up(Text)
 
-// Bytes for the leader to write and flush.
-pub data Batch { at: Size, bytes: List<u8> }
+// Bytes for the leader to seal, write and flush.
+pub data Batch { at: Size, bytes: List<u8>, previous_checksum: u64 = 0 }
 
 // Returns the queue for a log that has this many records, all flushed, and ends at `tail`.
 pub fn CommitQueue.new(records: Size, tail: Tail) -> CommitQueue {
-  claim result.safe == records and result.added == records and result.next_write_at() == tail.size
+  claim result.safe == records and result.added == records and result.next_write_at == tail.size
 
-  CommitQueue { safe: records, taken: records, added: records, tail }
+  CommitQueue {
+    safe: records,
+    taken: records,
+    added: records,
+    next_write_at: tail.size,
+    checksum: tail.checksum,
+  }
 }
 
 // Adds a record to the next batch, and returns its number.
@@ -65,7 +74,7 @@ pub fn CommitQueue.add(edit self, record: [u8]) -> Size {
   // The number is new, and isn't part of a flush that's already under way.
   claim result == old @added and @added == result + 1 and result >= @taken
 
-  fragments.write(edit @waiting, edit @tail, record)
+  fragments.lay_out(edit @waiting, @next_write_at + @waiting.size, record)
   @added += 1
   @added - 1
 }
@@ -115,16 +124,18 @@ pub fn CommitQueue.take_batch(edit self) -> Batch {
   require @phase is :led | :stopped(_)
 
   claim @taken == @added and result.bytes == old @waiting
-  claim result.at == (old self).next_write_at()
-  claim @next_write_at() == result.at + result.bytes.size
+  claim result.at == old @next_write_at and result.previous_checksum == @checksum
+  claim @next_write_at == result.at + result.bytes.size
 
+  batch = Batch { at: @next_write_at, bytes: @waiting.take(), previous_checksum: @checksum }
   @taken = @added
-  bytes = replace(edit @waiting, [])
-  Batch { at: @tail.size - bytes.size, bytes }
+  @next_write_at += batch.bytes.size
+  @waiting.reserve(batch_capacity)
+  batch
 }
 
-// Records that the leader's batch has been flushed.
-pub fn CommitQueue.finish_batch(edit self) {
+// Records that the leader's batch has been flushed, and that this was its last checksum.
+pub fn CommitQueue.finish_batch(edit self, checksum: u64) {
   claim if old @phase is :led {
     @safe == old @taken and @phase is :idle
   } else {
@@ -134,6 +145,7 @@ pub fn CommitQueue.finish_batch(edit self) {
   if @phase is not :led { return }
   @expected = @added - @safe
   @safe = @taken
+  @checksum = checksum
   @flushes += 1
   @phase = :idle
 }

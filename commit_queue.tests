@@ -1,23 +1,31 @@
 import ./plain { image_of }
 
+// Takes a batch, and does what a leader does before it writes. Returns where the bytes go.
+fn CommitQueue.take_sealed(edit self) -> (Size, fragments.Sealed) {
+  batch = @take_batch()
+  (batch.at, fragments.seal(batch.bytes, batch.at, batch.previous_checksum))
+}
+
 test "records that arrive during a flush share the next one" {
   image = image_of([[1], [2], [3]])
   var queue = CommitQueue.new(0, Tail {})
   expect queue.add([1]) == 0
   expect queue.next_step(0) == :lead
-  expect queue.take_batch() == Batch { at: 0, bytes: image.bytes[..12] }
+  (first_at, first) = queue.take_sealed()
+  expect first_at == 0 and first.bytes == image.bytes[..12]
 
   expect queue.add([2]) == 1 and queue.add([3]) == 2
   expect queue.next_step(1) is none and queue.next_step(2) is none
-  queue.finish_batch()
+  queue.finish_batch(first.checksum)
   expect queue.next_step(0) == :acknowledge
 
   // Three callers were waiting, so the first gets a moment to come back.
   expect queue.next_step(2) == :keep_time and queue.next_step(1) is none
   queue.end_gathering(2)
   expect queue.next_step(2) == :lead and queue.next_step(1) is none
-  expect queue.take_batch() == Batch { at: 12, bytes: image.bytes[12..] }
-  queue.finish_batch()
+  (second_at, second) = queue.take_sealed()
+  expect second_at == 12 and second.bytes == image.bytes[12..]
+  queue.finish_batch(second.checksum)
   expect queue.next_step(1) == :acknowledge and queue.next_step(2) == :acknowledge
   expect queue.flushes == 2
 }
@@ -26,13 +34,13 @@ test "the caller that completes a batch leads it" {
   var queue = CommitQueue.new(0, Tail {})
   expect queue.add([0]) == 0 and queue.add([1]) == 1 and queue.next_step(0) == :lead
   _ = queue.take_batch()
-  queue.finish_batch()
+  queue.finish_batch(checksum: 0)
 
   expect queue.add([2]) == 2 and queue.next_step(2) == :keep_time
   expect queue.add([3]) == 3 and queue.next_step(3) == :lead
   expect not queue.is_gathering(2) and queue.next_step(2) is none
   _ = queue.take_batch()
-  queue.finish_batch()
+  queue.finish_batch(checksum: 0)
 
   // A timekeeper that wakes late doesn't cut the next batch short.
   expect queue.add([4]) == 4 and queue.next_step(4) == :keep_time
@@ -46,6 +54,6 @@ test "a stop refuses what wasn't flushed, but not what was" {
   _ = queue.take_batch()
   queue.stop("first")
   queue.stop("second")
-  queue.finish_batch()
+  queue.finish_batch(checksum: 0)
   expect queue.next_step(4) == :acknowledge and queue.next_step(5) == :give_up("first")
 }

@@ -31,38 +31,55 @@ const ends_record: u8 = 2
 // Where a log ends, which is all that's needed to add to it. The default is an empty log's.
 pub data Tail { size: Size = 0, checksum: u64 = 0 }
 
-// Adds to `out` the bytes that put a record after `tail`, and moves `tail` past them.
-pub fn write(edit out: List<u8>, edit tail: Tail, record: [u8]) {
-  var room = block_size - tail.size % block_size
+// Writing takes two steps, so that only the quick one has to hold the log's lock.
+
+// Adds to `out` the fragments of a record, for a log that has this many bytes before it. Their
+// checksums are left blank, for `seal` to fill in.
+pub fn lay_out(edit out: List<u8>, log_size: Size, record: [u8]) {
+  var room = block_size - log_size % block_size
   if room <= header_size {
     out.grow_by(room, 0)
-    tail.size += room
     room = block_size
   }
 
   var rest = record
   while rest.size > room - header_size {
-    write_fragment(edit out, edit tail, continues_record, rest[..room - header_size])
+    add_fragment(edit out, continues_record, rest[..room - header_size])
     rest = rest[room - header_size..]
     room = block_size
   }
 
-  write_fragment(edit out, edit tail, ends_record, rest)
+  add_fragment(edit out, ends_record, rest)
 }
 
-fn write_fragment(edit out: List<u8>, edit tail: Tail, kind: u8, payload: [u8]) {
+fn add_fragment(edit out: List<u8>, kind: u8, payload: [u8]) {
   require payload.size <= block_size - header_size
 
-  start = out.size
   var header = [u8(0); header_size]
   header.store_le16(size_offset, u16(payload.size))
   header[kind_offset] = kind
   out.extend(header)
   out.extend(payload)
+}
 
-  tail.checksum = crc.crc64(tail.checksum, out[start + checksum_size..])
-  tail.size += header_size + payload.size
-  out.store_le64(start, tail.checksum)
+// Bytes that are ready for the disk, and the checksum of their last fragment.
+pub data Sealed { bytes: List<u8>, checksum: u64 }
+
+// Fills in the checksums of records that were laid out for a log of this size, whose last checksum
+// is `previous`.
+pub fn seal(take laid_out: List<u8>, log_size: Size, previous: u64) -> Sealed {
+  var bytes = laid_out, checksum = previous, at = 0
+  while at < bytes.size {
+    room = block_size - (log_size + at) % block_size
+    if room <= header_size { at += room }
+
+    end = at + header_size + Int(bytes.load_le16(at + size_offset))
+    checksum = crc.crc64(checksum, bytes[at + checksum_size..end])
+    bytes.store_le64(at, checksum)
+    at = end
+  }
+
+  Sealed { bytes, checksum }
 }
 
 // Reads a log from its start, a block at a time.

@@ -1,10 +1,10 @@
 import ./plain { Image, RecordSize, RecordSizes, image_of, records_of }
 
-fn written(records: [List<u8>]) -> List<u8> {
-  var bytes = List<u8>(), tail = Tail {}
-  for record in records { write(edit bytes, edit tail, record) }
-  expect tail.size == bytes.size
-  bytes
+// Writes the records as one batch, after `tail`.
+fn written(records: [List<u8>], tail: Tail = Tail {}) -> List<u8> {
+  var bytes = List<u8>()
+  for record in records { lay_out(edit bytes, tail.size + bytes.size, record) }
+  seal(bytes, tail.size, tail.checksum).bytes
 }
 
 test "a small record is a checksum, a size, a kind and its bytes" {
@@ -32,6 +32,17 @@ test "writing agrees with the plain version" (sizes: RecordSizes) {
   expect written(records) == image_of(records).bytes
 }
 
+test "it makes no difference where one batch ends and the next begins" (sizes: RecordSizes) {
+  records = records_of(sizes)
+  for split in 0..=records.size {
+    var laid_out = List<u8>()
+    for record in records[..split] { lay_out(edit laid_out, laid_out.size, record) }
+    first = seal(laid_out, 0, 0)
+    second = written(records[split..], Tail { size: first.bytes.size, checksum: first.checksum })
+    expect first.bytes + second == image_of(records).bytes
+  }
+}
+
 test "writing agrees with the plain version around the end of a block" {
   for first in 485..=505 {
     for second in [0, 1, 2, 500, 501, 502] {
@@ -56,9 +67,7 @@ fn expect_intact_part(records: [List<u8>], image: Image, found: [u8]) {
   expect recovered == records[..count]
   expect tail.size == image.size_with(count)
 
-  var mended = copy found[..tail.size], end = copy tail
-  for record in records[count..] { write(edit mended, edit end, record) }
-  expect mended == image.bytes
+  expect concat([found[..tail.size], written(records[count..], tail)]) == image.bytes
 }
 
 // These have padding, an empty record, one of three fragments and one that just fills a block.

@@ -101,7 +101,10 @@ pub fn append(record: [u8]) -> Size fails Error uses Wal, storage.Storage, tasks
 
   // A batch only counts as finished once all of it has been written and then flushed.
   claim before Storage.write(at, bytes) {
-    last Wal.take_batch returned batch and batch.at == at and batch.bytes == bytes
+    last Wal.take_batch returned batch
+      and batch.at == at
+      and last fragments.seal(batch.bytes, at, batch.previous_checksum) returned sealed
+      and sealed.bytes == bytes
   }
 
   claim before Storage.flush { last Storage.write returned :done }
@@ -170,13 +173,15 @@ fn lead(waits: Waits) fails Error {
 
 fn commit_batch() fails Error {
   batch = Wal.take_batch()
-  write(batch.at, batch.bytes)
+  sealed = fragments.seal(batch.bytes, batch.at, batch.previous_checksum)
+  write(batch.at, sealed.bytes)
   flush()
-  Wal.finish_batch()
+  Wal.finish_batch(sealed.checksum)
 }
 
-// These are the steps that hold the log's lock. A program has no use for their types, but every
-// type in a port's operations has to be public.
+// These are the steps that hold the log's lock. Keep them short, since a thread that loses its
+// processor in one leaves the others spinning. A program has no use for their types, but every type
+// in a port's operations has to be public.
 
 pub type Batch = commit_queue.Batch
 pub type Step = commit_queue.Step
@@ -199,7 +204,7 @@ internal fn Log.next_step(edit self, number: Size) -> Step? { @queue.next_step(n
 
 internal fn Log.take_batch(edit self) -> Batch { @queue.take_batch() }
 
-internal fn Log.finish_batch(edit self) { @queue.finish_batch() }
+internal fn Log.finish_batch(edit self, checksum: u64) { @queue.finish_batch(checksum) }
 
 internal fn Log.stop(edit self, reason: Str) uses tasks {
   @queue.stop(reason)
