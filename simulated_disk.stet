@@ -159,7 +159,19 @@ pub Drive is Storage {
   // A flush saves nothing until it ends, and then only the changes from before it began.
   fn flush(self) -> Storage.flush uses Platter, tasks {
     changes = Platter.change_count()
-    if tasks.sleep(@flush_time) is not :woke { return :canceled }
+    if sleep_exactly(@flush_time) is not :woke { return :canceled }
     Platter.flush(changes)
   }
+}
+
+// Linux lets a timer go off this late, and on an idle processor it does.
+const timer_slack = 50us
+
+// Sleeps for `time` and never less, but without the slack, which would turn 0.1 ms into 0.15 ms. A
+// second sleep that's shorter by the slack wakes the thread just as the real one is due. Sleeps of
+// 1 ms or more are only kept to the millisecond anyway.
+fn sleep_exactly(time: Duration) -> tasks.WaitEnd {
+  if time <= timer_slack or time >= 1ms { return tasks.sleep(time) }
+  (end, _) = tasks.all(() => tasks.sleep(time), () => tasks.sleep(time - timer_slack))
+  end
 }

@@ -46,6 +46,12 @@ test "a flush doesn't cover a write that's made while it runs" {
   expect outcomes().has([1, 2, 3])
 }
 
+test "a short flush that's canceled saves nothing" with Storage = Drive { flush_time: 100us } {
+  expect Storage.write(3, [7]) is :done
+  expect tasks.race(() => Storage.flush(), () => {}).0 is :canceled
+  expect outcomes().has([1, 2, 3])
+}
+
 test "the power can fail during a chosen call, and stays off" {
   Platter.cut_power_after(1)
   expect Storage.write(3, [7]) is :done

@@ -113,6 +113,13 @@ test "a leader whose time runs out still finishes its flush" {
   expect Platter.cut_power(0) == image_of([[1], [2], [3]]).bytes
 }
 
+test "a leader that's canceled during a short flush still finishes it" {
+  with Storage = Drive { flush_time: 100us }, Wal = open() {
+    expect tasks.cancel_when(() => lanelog.append([1]), () => { _ = tasks.sleep(0s) }) == 0
+    expect lanelog.append([2]) == 1
+  }
+}
+
 test "a flush that's still stuck 5 s after its leader's deadline stops the log" {
   with Storage = Drive { flush_time: 1m }, Wal = open() {
     expect append_later(0s, 1s, [1]) is none
