@@ -43,7 +43,7 @@ pub fn SimulatedDisk.cut_power(edit self, seed: Int) -> List<u8> {
   @is_on = false
 
   // Goes back to what was flushed, and sets aside the bytes of each write, the latest first.
-  var surviving = copy @current, written = List<List<u8>>()
+  var surviving = grown_copy(@current), written = List<List<u8>>()
   for i in reverse 0..@unflushed.size {
     match @unflushed[i] {
       :truncate(_, removed) => surviving.extend(removed)
@@ -63,6 +63,15 @@ pub fn SimulatedDisk.cut_power(edit self, seed: Int) -> List<u8> {
   }
 
   surviving
+}
+
+// A plain copy of a large disk takes new memory, since the disks before it were smaller. A list
+// that grows takes over what one of them has freed, so a night of power cuts needs room for just
+// two.
+fn grown_copy(bytes: [u8]) -> List<u8> {
+  var grown = List<u8>()
+  for piece in bytes.chunks(64 * 1024) { grown.extend(piece) }
+  grown
 }
 
 // Breaks a write into pieces, each of which has its own fate. So a later piece may survive where an

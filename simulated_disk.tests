@@ -19,6 +19,12 @@ test "a cut preserves what was flushed" (flushed: List<u8>, unflushed: List<u8>,
   expect Platter.cut_power(seed).starts_with(concat([[1, 2, 3], flushed]))
 }
 
+test "a cut preserves a disk that's larger than the pieces that it's copied in" {
+  bytes = List.filled_by(150_000, i => u8(i % 251))
+  var disk = SimulatedDisk.new(bytes)
+  expect disk.cut_power(0) == bytes
+}
+
 test "a write that wasn't flushed may be kept, lost, torn, holed or garbled" {
   expect Storage.write(3, [7, 7]) is :done
   tails = outcomes().map(bytes => copy bytes[3..])
