@@ -45,6 +45,14 @@ pub type CommitQueue {
     if old @phase is :led { @phase is :led | :stopped(_) }
   }
 
+  // Nor is a batch forgotten while it gathers, or once it's been taken.
+  claim every method except [finish_batch] {
+    if @phase is :idle { old @phase is :idle }
+  }
+
+  // Each batch's checksums carry on from the last one that was flushed.
+  claim every method except [finish_batch] { @checksum == old @checksum }
+
   // No bytes are dropped from the queue, and no gap is left on the disk.
   claim every method except [take_batch] {
     (old @waiting).is_prefix_of(@waiting) and @next_write_at == old @next_write_at
@@ -59,6 +67,7 @@ pub data Batch { at: Size, bytes: List<u8>, previous_checksum: u64 = 0 }
 // Returns the queue for a log that has this many records, all flushed, and ends at `tail`.
 pub fn CommitQueue.new(records: Size, tail: Tail) -> CommitQueue {
   claim result.safe == records and result.added == records and result.next_write_at == tail.size
+  claim result.checksum == tail.checksum
 
   CommitQueue {
     safe: records,
@@ -137,9 +146,9 @@ pub fn CommitQueue.take_batch(edit self) -> Batch {
 // Records that the leader's batch has been flushed, and that this was its last checksum.
 pub fn CommitQueue.finish_batch(edit self, checksum: u64) {
   claim if old @phase is :led {
-    @safe == old @taken and @phase is :idle
+    @safe == old @taken and @phase is :idle and @checksum == checksum
   } else {
-    @safe == old @safe
+    @safe == old @safe and @phase == old @phase
   }
 
   if @phase is not :led { return }

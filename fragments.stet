@@ -68,6 +68,8 @@ pub data Sealed { bytes: List<u8>, checksum: u64 }
 // Fills in the checksums of records that were laid out for a log of this size, whose last checksum
 // is `previous`.
 pub fn seal(take laid_out: List<u8>, log_size: Size, previous: u64) -> Sealed {
+  claim result.bytes.size == laid_out.size
+
   var bytes = laid_out, checksum = previous, at = 0
   while at < bytes.size {
     room = block_size - (log_size + at) % block_size

@@ -109,6 +109,10 @@ pub fn append(record: [u8]) -> Size fails Error uses Wal, storage.Storage, tasks
 
   claim before Storage.flush { last Storage.write returned :done }
   claim before Wal.finish_batch { last Storage.flush returned :done }
+  claim before Wal.finish_batch(checksum) {
+    last fragments.seal returned sealed and sealed.checksum == checksum
+  }
+
   claim Wal.take_batch.calls.size <= 1 and Storage.write.calls.size <= 1
   claim before Wal.take_batch { last Wal.next_step returned :lead }
 

@@ -137,6 +137,25 @@ test "a lane that gives up waiting doesn't hold up the rest" {
   expect Platter.cut_power(0) == image_of([[1], [2], [3]]).bytes
 }
 
+test "lanes that give up at any moment never strand the others, in any order of threads" {
+  with Wal = lanelog.open(_ => {}, gather_time: 700ms) {
+    tasks.each_index(4, _ => { _ = lanelog.append([9]) })
+    lanes = simulate(only: [], () => cores.map([0, 1, 2, 3], lane => {
+      // The even lanes wait for as long as it takes.
+      limit = if lane % 2 == 0 { 1h } else { 300ms * (1 + Sim.below(6)) }
+      List.filled_by(2, _ => append_later(200ms * Sim.below(5), limit, [u8(lane)]))
+    }))
+
+    var records = List<List<u8>>()
+    _ = lanelog.open(record => records.push(record))
+    for lane, numbers in lanes {
+      for number in numbers {
+        expect if number is some(at) { records[at] == [u8(lane)] } else { lane % 2 == 1 }
+      }
+    }
+  }
+}
+
 test "a lane that's already canceled adds nothing" {
   with Wal = open() {
     tasks.limit_waits(1ms, () => {
