@@ -47,19 +47,26 @@ In the demo, the fuses blow mid-game, and the lanes recover their scores and pla
     stet build demo/main.stet -o tmp/demo && tmp/demo
 
 ## Speed
-test/long_night.stet logs 400,000 rolls from forty threads, through three power cuts. On four cores, with flushes of 0.1 ms, that takes about 3 s and 10,000 flushes. Recovering them all takes about 10 ms.
+In bench/busy_night.stet, forty threads log 600,000 rolls with flushes of 0.1 ms, and recover the whole log after each of three power cuts and again at the end:
+
+    stet build bench/busy_night.stet -o tmp/busy_night && tmp/busy_night
+
+On four quiet cores that takes about 4 s and 15,000 flushes, which is one for each round of forty rolls. A round spends 0.11 ms on its flush, and most of the other 0.15 ms on having the operating system wake the lanes, so a crowded virtual machine can be several times slower. Recovering all 600,000 takes about 25 ms.
+
+The peak is 46 MB. Of that, 34 MB is the log's 17 MB twice over, on the simulated disk and in what `cut_power` returns. The log itself holds only the records that are waiting for a flush.
 
 ## What's proved
-- `append` only returns if the queue has said that its record is safe, or it has finished a batch itself. It only finishes a batch once the disk has confirmed the write of those very bytes, and then a flush.
-- In the queue, only the end of a batch makes records safe, and not those that were added after the batch was taken. Each batch starts where the last one ended. There's one leader at a time, and once the log has stopped, nothing more becomes safe.
+- `append` only returns if the queue has said that its record is safe, or it has finished a batch itself. It only finishes a batch once the disk has confirmed the write of the very bytes that sealing the batch returned, and then a flush. Sealing, which fills in the checksums, doesn't change their number. That it changes nothing else is only tested.
+- In the queue, only the end of a batch makes records safe, and not those that were added after the batch was taken. Each batch starts where the last one ended, and is given the last checksum that was flushed. There's one leader at a time, and once the log has stopped, nothing more becomes safe.
 - A caller that's told to lead finishes its batch or stops the log before it returns.
 - Recovery flushes before it reads, and never writes. It doesn't truncate after a read that failed or came up short, and doesn't succeed with a truncation unflushed.
 - The parser of a fragment can't panic, and only accepts one that's all there and matches its checksum.
 
 ## What's only tested
-Those are proofs about the parts. That they add up to the rules in NOTES.md is tested, and so are the encoding, the joining of fragments, where recovery truncates, the waking of lanes, the batching and the simulated disk.
+Those are proofs about the parts. That they add up to the rules in NOTES.md is tested, and so are the encoding, the joining of fragments, where recovery truncates, the waking of lanes, the batching and its timekeeping, and the simulated disk.
 - The format is compared with a plain version, and a sample log is cut short and damaged at every byte.
+- The simulated disk is compared with a plain version, and its flushes are timed on the real clock.
 - The power is cut at each call of the disk, and again during the next recovery or the appends after it.
-- Lanes run in simulated orders with disk faults, deadlines and a panic, and on real threads at full size.
+- Lanes run in simulated orders with disk faults, deadlines and panics, and on real threads at full size.
 
-Sums of sizes, and that only a leader takes a batch, are checked at run time. The checksum has 64 bits, so random damage has about one chance in 2^64 of passing. It's no defense against forgery.
+Sums of sizes, the positions that sealing uses, and that a batch is only taken while there's a leader or the log has stopped, are checked at run time. The checksum has 64 bits, so random damage has about one chance in 2^64 of passing. It's no defense against forgery.
