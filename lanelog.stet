@@ -2,6 +2,8 @@
 
 pub module
 
+part proofs/queue_steps
+
 import tasks
 import ./commit_queue { CommitQueue }
 import ./fragments
@@ -26,6 +28,11 @@ pub locked port Wal = Log
 
 // It's unique because two copies would write over each other's records.
 pub unique port type Log { queue: CommitQueue, waits: Waits, pub readonly recovery: Recovery }
+  // Whatever methods are added, only the end of a batch makes a record safe.
+  claim every method except [finish_batch] { @queue.safe == old @queue.safe }
+
+  // Lanes are woken on the key that they wait on.
+  claim every method { identical(@waits, old @waits) }
 
 // Everyone waits on `batch_ended`, and a timekeeper does so for up to `gather_time`.
 //
@@ -186,31 +193,65 @@ fn commit_batch() fails Error {
 // These are the steps that hold the log's lock. Keep them short, since a thread that loses its
 // processor in one leaves the others spinning. A program has no use for their types, but every type
 // in a port's operations has to be public.
+//
+// Each claims to do just what the queue's method does, so that the queue's claims hold of the log.
 
 pub type Batch = commit_queue.Batch
 pub type Step = commit_queue.Step
 
 internal fn Log.add(edit self, record: [u8]) -> (Size, Waits) fails Error {
+  claim if old @queue.phase is :stopped(_) {
+    fails :disk_failed(_) and identical(@queue, old @queue)
+  } else {
+    succeeds and identical((@queue, result.0), after_add(old @queue, record))
+  }
+
+  claim if succeeds { identical(result.1, @waits) }
+
   if @queue.phase is :stopped(reason) { fail :disk_failed(reason) }
   (@queue.add(record), @waits)
 }
 
-internal fn Log.is_gathering(self, number: Size) -> Bool { @queue.is_gathering(number) }
+internal fn Log.is_gathering(self, number: Size) -> Bool {
+  claim result == @queue.is_gathering(number)
 
-internal fn Log.end_gathering(edit self, number: Size) { @queue.end_gathering(number) }
+  @queue.is_gathering(number)
+}
+
+internal fn Log.end_gathering(edit self, number: Size) {
+  claim identical(@queue, after_end_gathering(old @queue, number))
+
+  @queue.end_gathering(number)
+}
 
 internal fn Log.abandon_gathering(edit self, number: Size) uses tasks {
+  claim identical(@queue, after_end_gathering(old @queue, number))
+
   @queue.end_gathering(number)
   @waits.batch_ended.wake_all()
 }
 
-internal fn Log.next_step(edit self, number: Size) -> Step? { @queue.next_step(number) }
+internal fn Log.next_step(edit self, number: Size) -> Step? {
+  claim identical((@queue, result), after_next_step(old @queue, number))
 
-internal fn Log.take_batch(edit self) -> Batch { @queue.take_batch() }
+  @queue.next_step(number)
+}
 
-internal fn Log.finish_batch(edit self, checksum: u64) { @queue.finish_batch(checksum) }
+internal fn Log.take_batch(edit self) -> Batch {
+  claim identical((@queue, result), after_take_batch(old @queue))
+
+  @queue.take_batch()
+}
+
+internal fn Log.finish_batch(edit self, checksum: u64) {
+  claim identical(@queue, after_finish_batch(old @queue, checksum))
+
+  @queue.finish_batch(checksum)
+}
 
 internal fn Log.stop(edit self, reason: Str) uses tasks {
+  claim identical(@queue, after_stop(old @queue, reason))
+
   @queue.stop(reason)
   @waits.batch_ended.wake_all()
 }
