@@ -29,9 +29,16 @@ pub type CommitQueue {
   waiting: List<u8> = [],
   next_write_at: Size,
   checksum: u64,
+  // The record whose caller was last told to keep time or to lead, until that batch ends.
+  pub readonly in_charge: ProofOnly<Size?> = proof_only(none),
 }
   claim @safe <= @taken <= @added
   claim if @phase is :idle | :gathering { @safe == @taken }
+
+  // Whoever is in charge is still waiting for its own record, so its batch will hold that.
+  claim if @phase is :gathering | :led { @in_charge is not none }
+  claim if @in_charge is some(number) { @safe <= number < @added }
+  claim every method except [next_step, finish_batch] { @in_charge == old @in_charge }
 
   // Only the end of a flush makes a record safe, and nothing does once the log has stopped.
   claim every method except [finish_batch] { @safe == old @safe }
@@ -92,7 +99,10 @@ pub fn CommitQueue.add(edit self, record: [u8]) -> Size {
 // has to call `end_gathering` if the batch hasn't ended when its time is up. One that's told to
 // lead has to call `take_batch`, and then `finish_batch` or `stop`.
 pub fn CommitQueue.next_step(edit self, number: Size) -> Step? {
+  require number < @added
+
   claim (result == :acknowledge) == (number < @safe)
+  claim @in_charge == if result is some(:lead | :keep_time) { number } else { old @in_charge }
 
   // There's one leader at a time, and nobody waits unless there's a leader or a timekeeper.
   claim match result {
@@ -109,10 +119,12 @@ pub fn CommitQueue.next_step(edit self, number: Size) -> Step? {
     :stopped(reason) => :give_up(reason)
     :idle | :gathering if @added - @taken >= @expected => {
       @phase = :led
+      @in_charge = proof_only(number)
       :lead
     }
     :idle => {
       @phase = :gathering
+      @in_charge = proof_only(number)
       :keep_time
     }
     :gathering | :led => none
@@ -136,6 +148,9 @@ pub fn CommitQueue.take_batch(edit self) -> Batch {
   claim result.at == old @next_write_at and result.previous_checksum == @checksum
   claim @next_write_at == result.at + result.bytes.size
 
+  // A leader's batch holds its own record. Only a second batch, which no leader takes, wouldn't.
+  claim if old @taken == @safe and @in_charge is some(leader) { old @taken <= leader < @taken }
+
   batch = Batch { at: @next_write_at, bytes: @waiting.take(), previous_checksum: @checksum }
   @taken = @added
   @next_write_at += batch.bytes.size
@@ -157,6 +172,7 @@ pub fn CommitQueue.finish_batch(edit self, checksum: u64) {
   @checksum = checksum
   @flushes += 1
   @phase = :idle
+  @in_charge = proof_only(none)
 }
 
 // Stops the log for good. After a write or a flush has failed, nobody knows what the disk holds,

@@ -123,6 +123,9 @@ pub fn append(record: [u8]) -> Size fails Error uses Wal, storage.Storage, tasks
   claim Wal.take_batch.calls.size <= 1 and Storage.write.calls.size <= 1
   claim before Wal.take_batch { last Wal.next_step returned :lead }
 
+  // It only asks about its own record, so that's the one that the queue puts in its batch.
+  claim before Wal.next_step(number) { last Wal.add(record) returned added and added.0 == number }
+
   // A leader always hands over.
   claim after Wal.next_step(_) returned :lead { Wal.finish_batch called or Wal.stop called }
   claim Storage.truncate never called
