@@ -133,8 +133,11 @@ pub fn append(record: [u8]) -> Size fails Error uses Wal, storage.Storage, tasks
   if tasks.is_canceled() { fail :canceled }
 
   (number, waits) = Wal.add(record)
+  var step = Wal.next_step(number)
   loop {
-    match Wal.next_step(number) {
+    invariant step == :lead or not Wal.next_step returned :lead
+
+    step = match step {
       some(:acknowledge) => return number
       some(:lead) => {
         lead(waits)
@@ -142,7 +145,10 @@ pub fn append(record: [u8]) -> Size fails Error uses Wal, storage.Storage, tasks
       }
       some(:keep_time) => keep_time(number, waits)
       some(:give_up(reason)) => fail :disk_failed(reason)
-      none => if waits.batch_ended.wait() is not :woke { fail :canceled }
+      none => {
+        if waits.batch_ended.wait() is not :woke { fail :canceled }
+        Wal.next_step(number)
+      }
     }
   }
 }
@@ -153,13 +159,18 @@ pub fn Log.flushes(self) -> Size { @queue.flushes }
 // If a panic or a limit stops the timekeeper, this has one of the others lead.
 unique type Timekeeping { number: Size } cleanup Wal.abandon_gathering(number)
 
-// Gives the other callers time to gather. Usually the last of them leads, and this returns when the
-// batch has ended. If time runs out first, or this caller is canceled, the gathering ends.
-fn keep_time(number: Size, waits: Waits) {
+// Gives the other callers time to gather, and returns this one's next step. Usually the last of
+// them leads, and this returns when the batch has ended. If time runs out first, or this caller is
+// canceled, the gathering ends.
+fn keep_time(number: Size, waits: Waits) -> Step? {
   timekeeping = Timekeeping { number }
   is_led = waits.batch_ended.wait_until(waits.gather_time, () => not Wal.is_gathering(number))
   if not is_led { Wal.end_gathering(number) }
+
+  // Ending the gathering wakes nobody, so the others depend on this caller until it has asked.
+  step = Wal.next_step(number)
   timekeeping.cancel_cleanup()
+  step
 }
 
 // If a panic or a limit stops the leader, this keeps the others from waiting for it forever.
