@@ -57,6 +57,9 @@ pub type CommitQueue {
     if @phase is :idle { old @phase is :idle }
   }
 
+  // Once a gathering has been ended, nothing starts it again before its batch is done.
+  claim every method except [finish_batch] { @expected <= old @expected }
+
   // Each batch's checksums carry on from the last one that was flushed.
   claim every method except [finish_batch] { @checksum == old @checksum }
 
@@ -111,6 +114,11 @@ pub fn CommitQueue.next_step(edit self, number: Size) -> Step? {
     else => @phase == old @phase
   }
 
+  // A batch gets a leader as soon as the expected callers are there, and not before.
+  claim if number >= @safe and old @phase is :idle | :gathering {
+    (result == :lead) == (@added - @safe >= @expected)
+  }
+
   claim if result is none { @phase is :gathering | :led }
   claim if result is some(:give_up(_)) { @phase is :stopped(_) }
 
@@ -133,11 +141,16 @@ pub fn CommitQueue.next_step(edit self, number: Size) -> Step? {
 
 // Whether this record's batch is still waiting for other callers.
 pub fn CommitQueue.is_gathering(self, number: Size) -> Bool {
+  // A timekeeper is never told that its gathering is over while it isn't.
+  claim if @in_charge == number { result == (@phase is :gathering) }
+
   @phase is :gathering and number >= @taken
 }
 
 // Gives up on the callers that haven't come, so that the next one to ask is told to lead.
 pub fn CommitQueue.end_gathering(edit self, number: Size) {
+  claim if @in_charge == number and @phase is :gathering { @expected == 0 }
+
   if @is_gathering(number) { @expected = 0 }
 }
 

@@ -4,6 +4,7 @@ pub module
 
 part proofs/queue_steps
 
+import cost
 import tasks
 import ./commit_queue { CommitQueue }
 import ./fragments
@@ -39,6 +40,11 @@ pub unique port type Log { queue: CommitQueue, waits: Waits, pub readonly recove
 // One key for all is the fastest. A tree of keys, in which lanes wake each other, shortens some of
 // their sleeps, and the runtime then has them spin while others are waiting for a processor.
 pub type Waits { gather_time: Duration, batch_ended: tasks.Notify }
+
+// A claim can't name the calls of `tasks`, so claims name these.
+fn Waits.wait_for_batch(self) -> tasks.WaitEnd { @batch_ended.wait() }
+
+fn Waits.wake_lanes(self) { @batch_ended.wake_all() }
 
 // What `open` found: how many records, and how many bytes after them that it cut off.
 pub data Recovery { records: Size, dropped_bytes: Size }
@@ -128,6 +134,22 @@ pub fn append(record: [u8]) -> Size fails Error uses Wal, storage.Storage, tasks
 
   // A leader always hands over.
   claim after Wal.next_step(_) returned :lead { Wal.finish_batch called or Wal.stop called }
+
+  // So does a timekeeper. It ends its gathering, or sees that it has ended, and then asks again.
+  claim after Wal.next_step(_) returned :keep_time { Wal.next_step called }
+  claim before Wal.next_step {
+    after Wal.next_step(_) returned :keep_time {
+      Wal.end_gathering called or Wal.is_gathering returned false
+    }
+  }
+
+  claim before Wal.end_gathering(number) { last Wal.next_step(number) returned :keep_time }
+  claim before Wal.is_gathering(number) { last Wal.next_step(number) returned :keep_time }
+
+  // Nobody sleeps unless the queue has just said to, and the end of a batch wakes those who did.
+  claim before Waits.wait_for_batch { last Wal.next_step returned none }
+  claim after Wal.finish_batch(_) returned _ { Waits.wake_lanes called }
+
   claim Storage.truncate never called
 
   if tasks.is_canceled() { fail :canceled }
@@ -135,6 +157,7 @@ pub fn append(record: [u8]) -> Size fails Error uses Wal, storage.Storage, tasks
   (number, waits) = Wal.add(record)
   var step = Wal.next_step(number)
   loop {
+    invariant last Wal.next_step(number) returned answer and answer == step
     invariant step == :lead or not Wal.next_step returned :lead
 
     step = match step {
@@ -146,7 +169,7 @@ pub fn append(record: [u8]) -> Size fails Error uses Wal, storage.Storage, tasks
       some(:keep_time) => keep_time(number, waits)
       some(:give_up(reason)) => fail :disk_failed(reason)
       none => {
-        if waits.batch_ended.wait() is not :woke { fail :canceled }
+        if waits.wait_for_batch() is not :woke { fail :canceled }
         Wal.next_step(number)
       }
     }
@@ -163,6 +186,9 @@ unique type Timekeeping { number: Size } cleanup Wal.abandon_gathering(number)
 // them leads, and this returns when the batch has ended. If time runs out first, or this caller is
 // canceled, the gathering ends.
 fn keep_time(number: Size, waits: Waits) -> Step? {
+  // It keeps to its time, so the others aren't held up for longer.
+  claim cost.wait_time() <= max(waits.gather_time, 0s)
+
   timekeeping = Timekeeping { number }
   is_led = waits.batch_ended.wait_until(waits.gather_time, () => not Wal.is_gathering(number))
   if not is_led { Wal.end_gathering(number) }
@@ -192,7 +218,7 @@ fn lead(waits: Waits) fails Error {
 
   // The wake has to come after the lock is released. Otherwise the threads that it wakes take the
   // leader's processor, and spin on the lock that it still holds.
-  waits.batch_ended.wake_all()
+  waits.wake_lanes()
   leadership.cancel_cleanup()
 }
 
@@ -240,9 +266,10 @@ internal fn Log.end_gathering(edit self, number: Size) {
 
 internal fn Log.abandon_gathering(edit self, number: Size) uses tasks {
   claim identical(@queue, after_end_gathering(old @queue, number))
+  claim Waits.wake_lanes(@waits) called
 
   @queue.end_gathering(number)
-  @waits.batch_ended.wake_all()
+  @waits.wake_lanes()
 }
 
 internal fn Log.next_step(edit self, number: Size) -> Step? {
@@ -265,9 +292,10 @@ internal fn Log.finish_batch(edit self, checksum: u64) {
 
 internal fn Log.stop(edit self, reason: Str) uses tasks {
   claim identical(@queue, after_stop(old @queue, reason))
+  claim Waits.wake_lanes(@waits) called
 
   @queue.stop(reason)
-  @waits.batch_ended.wake_all()
+  @waits.wake_lanes()
 }
 
 // These turn each of Storage's answers, other than success, into a failure.
