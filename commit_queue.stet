@@ -9,7 +9,9 @@
 // the last batch ended, and gives that many a moment to gather. The first of them keeps the time,
 // but the last one leads, since it's awake already. The timekeeper only leads if time runs out.
 
-import ./fragments { Tail }
+import ./format
+import ./fragments { Sealed, Tail }
+import ./proofs/sealing { blank, sealing_writes_the_records }
 
 // Each batch starts with this much room, so that adding a record seldom has to allocate.
 const batch_capacity = 4096
@@ -29,11 +31,17 @@ pub type CommitQueue {
   waiting: List<u8> = [],
   next_write_at: Size,
   checksum: u64,
+  // The records whose bytes are in `waiting`.
+  pub readonly queued: ProofOnly<List<List<u8>>> = proof_only([]),
   // The record whose caller was last told to keep time or to lead, until that batch ends.
   pub readonly in_charge: ProofOnly<Size?> = proof_only(none),
 }
   claim @safe <= @taken <= @added
   claim if @phase is :idle | :gathering { @safe == @taken }
+
+  // The next batch has every record that's been added since the last one, and nothing else.
+  claim @queued.size == @added - @taken and @waiting == blank(@next_write_at, @queued)
+  claim every method except [add, take_batch] { @queued == old @queued }
 
   // Whoever is in charge is still waiting for its own record, so its batch will hold that.
   claim if @phase is :gathering | :led { @in_charge is not none }
@@ -72,7 +80,25 @@ pub type CommitQueue {
 pub type Step = acknowledge | keep_time | lead | give_up(Text)
 
 // Bytes for the leader to seal, write and flush.
-pub data Batch { at: Size, bytes: List<u8>, previous_checksum: u64 = 0 }
+pub type Batch {
+  pub readonly at: Size,
+  pub readonly previous_checksum: u64,
+  pub readonly records: ProofOnly<List<List<u8>>>,
+  bytes: List<u8>,
+}
+  claim @bytes == blank(@at, @records)
+
+// The bytes that put a batch's records in the log, as the format defines them.
+internal spec fn Batch.written(self) -> format.Written {
+  format.written(@at, @previous_checksum, @records)
+}
+
+internal fn Batch.seal(take self) -> Sealed {
+  claim result.bytes == @written().bytes and result.checksum == @written().checksum
+
+  proof sealing_writes_the_records(@at, @previous_checksum, @records)
+  fragments.seal(@bytes, @at, @previous_checksum)
+}
 
 // Returns the queue for a log that has this many records, all flushed, and ends at `tail`.
 pub fn CommitQueue.new(records: Size, tail: Tail) -> CommitQueue {
@@ -92,8 +118,10 @@ pub fn CommitQueue.new(records: Size, tail: Tail) -> CommitQueue {
 pub fn CommitQueue.add(edit self, record: [u8]) -> Size {
   // The number is new, and isn't part of a flush that's already under way.
   claim result == old @added and @added == result + 1 and result >= @taken
+  claim @queued == old @queued + [record]
 
   fragments.lay_out(edit @waiting, @next_write_at + @waiting.size, record)
+  @queued = proof_only(@queued + [record])
   @added += 1
   @added - 1
 }
@@ -157,14 +185,21 @@ pub fn CommitQueue.end_gathering(edit self, number: Size) {
 pub fn CommitQueue.take_batch(edit self) -> Batch {
   require @phase is :led | :stopped(_)
 
-  claim @taken == @added and result.bytes == old @waiting
+  claim @taken == @added and result.bytes == old @waiting and result.records == old @queued
   claim result.at == old @next_write_at and result.previous_checksum == @checksum
   claim @next_write_at == result.at + result.bytes.size
 
   // A leader's batch holds its own record. Only a second batch, which no leader takes, wouldn't.
   claim if old @taken == @safe and @in_charge is some(leader) { old @taken <= leader < @taken }
 
-  batch = Batch { at: @next_write_at, bytes: @waiting.take(), previous_checksum: @checksum }
+  batch = Batch {
+    at: @next_write_at,
+    previous_checksum: @checksum,
+    records: @queued,
+    bytes: @waiting.take(),
+  }
+
+  @queued = proof_only([])
   @taken = @added
   @next_write_at += batch.bytes.size
   @waiting.reserve(batch_capacity)

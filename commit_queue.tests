@@ -3,7 +3,7 @@ import ./plain { image_of }
 // Takes a batch, and does what a leader does before it writes. Returns where the bytes go.
 fn CommitQueue.take_sealed(edit self) -> (Size, fragments.Sealed) {
   batch = @take_batch()
-  (batch.at, fragments.seal(batch.bytes, batch.at, batch.previous_checksum))
+  (batch.at, batch.seal())
 }
 
 test "records that arrive during a flush share the next one" {

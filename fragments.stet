@@ -16,6 +16,8 @@
 // that's lost, repeated or out of place is caught just as a garbled one is.
 
 import crc
+import ./format
+import ./proofs/sealing { blank_record, sealed }
 
 pub const block_size = 512
 
@@ -36,6 +38,8 @@ pub data Tail { size: Size = 0, checksum: u64 = 0 }
 // Adds to `out` the fragments of a record, for a log that has this many bytes before it. Their
 // checksums are left blank, for `seal` to fill in.
 pub fn lay_out(edit out: List<u8>, log_size: Size, record: [u8]) {
+  claim out == old out + blank_record(log_size, record)
+
   var room = block_size - log_size % block_size
   if room <= header_size {
     out.grow_by(room, 0)
@@ -43,7 +47,15 @@ pub fn lay_out(edit out: List<u8>, log_size: Size, record: [u8]) {
   }
 
   var rest = record
+  spec var size: Int = log_size
+  spec var done = old out
   while rest.size > room - header_size {
+    invariant room - header_size == format.capacity(size) and size >= 0
+    invariant out == done + repeated_byte(0, format.padding(size))
+    invariant done + blank_record(size, rest) == old out + blank_record(log_size, record)
+
+    spec done += format.fragment(size, 0, rest)
+    spec size += format.fragment(size, 0, rest).size
     add_fragment(edit out, continues_record, rest[..room - header_size])
     rest = rest[room - header_size..]
     room = block_size
@@ -54,6 +66,12 @@ pub fn lay_out(edit out: List<u8>, log_size: Size, record: [u8]) {
 
 fn add_fragment(edit out: List<u8>, kind: u8, payload: [u8]) {
   require payload.size <= block_size - header_size
+
+  claim out
+    == old out
+      + u64(0).le_bytes()
+      + [u8(payload.size % 256), u8(payload.size / 256), kind]
+      + payload
 
   var header = [u8(0); header_size]
   header.store_le16(size_offset, u16(payload.size))
@@ -68,10 +86,15 @@ pub data Sealed { bytes: List<u8>, checksum: u64 }
 // Fills in the checksums of records that were laid out for a log of this size, whose last checksum
 // is `previous`.
 pub fn seal(take laid_out: List<u8>, log_size: Size, previous: u64) -> Sealed {
+  spec whole = sealed(log_size, previous, old laid_out)
   claim result.bytes.size == laid_out.size
+  claim result.bytes == whole.bytes and result.checksum == whole.checksum
 
   var bytes = laid_out, checksum = previous, at = 0
   while at < bytes.size {
+    invariant 0 <= at <= bytes.size and bytes[at..] == (old laid_out)[at..]
+    invariant whole == sealed(log_size + at, checksum, bytes[at..]).after(bytes[..at])
+
     room = block_size - (log_size + at) % block_size
     if room <= header_size { at += room }
 

@@ -112,18 +112,16 @@ pub fn append(record: [u8]) -> Size fails Error uses Wal, storage.Storage, tasks
     last Wal.next_step(result) returned :acknowledge or Wal.finish_batch called
   }
 
-  // A batch only counts as finished once all of it has been written and then flushed.
+  // A batch only counts as finished once its records have been written, in the log's format, and
+  // then flushed.
   claim before Storage.write(at, bytes) {
-    last Wal.take_batch returned batch
-      and batch.at == at
-      and last fragments.seal(batch.bytes, at, batch.previous_checksum) returned sealed
-      and sealed.bytes == bytes
+    last Wal.take_batch returned batch and at == batch.at and bytes == batch.written().bytes
   }
 
   claim before Storage.flush { last Storage.write returned :done }
   claim before Wal.finish_batch { last Storage.flush returned :done }
   claim before Wal.finish_batch(checksum) {
-    last fragments.seal returned sealed and sealed.checksum == checksum
+    last Wal.take_batch returned batch and checksum == batch.written().checksum
   }
 
   claim Wal.take_batch.calls.size <= 1 and Storage.write.calls.size <= 1
@@ -224,8 +222,9 @@ fn lead(waits: Waits) fails Error {
 
 fn commit_batch() fails Error {
   batch = Wal.take_batch()
-  sealed = fragments.seal(batch.bytes, batch.at, batch.previous_checksum)
-  write(batch.at, sealed.bytes)
+  at = batch.at
+  sealed = batch.seal()
+  write(at, sealed.bytes)
   flush()
   Wal.finish_batch(sealed.checksum)
 }
