@@ -49,3 +49,54 @@ pub spec fn written(log_size: Int, previous: u64, records: [List<u8>]) -> Writte
   earlier = written(log_size, previous, records[..records.size - 1])
   written_record(log_size + earlier.bytes.size, earlier.checksum, record).after(earlier.bytes)
 }
+
+// The records that a recovery finds, and the size and last checksum of the log that holds just
+// them.
+pub spec data Found { records: List<List<u8>> = [], size: Int = 0, checksum: u64 = 0 }
+
+// A recovery that has accepted `at` bytes, and these payloads of a record that hasn't ended yet.
+pub spec data Scan {
+  found: Found = Found {},
+  at: Int = 0,
+  checksum: u64 = 0,
+  unfinished: List<u8> = [],
+}
+
+// Accepts the next byte of padding or the next fragment, or returns none if that's missing or bad.
+pub spec fn Scan.step(self, rest: [u8]) -> Scan? {
+  claim if result is some(next) { @at < next.at <= @at + rest.size }
+
+  if padding(@at) > 0 {
+    return if rest.first() == 0 { Scan { ..self, at: @at + 1 } } else { none }
+  }
+
+  if rest.size < 11 { return none }
+
+  end = 11 + rest[8] + 256 * rest[9]
+  if end > rest.size or end > 11 + capacity(@at) { return none }
+
+  checksum = crc.crc64_of(@checksum, rest[8..end])
+  if rest.load_le64(0) != checksum { return none }
+
+  at = @at + end
+  joined = @unfinished + rest[11..end]
+  match rest[10] {
+    1 => Scan { found: @found, at, checksum, unfinished: joined }
+    2 => Found { records: @found.records + [joined], size: at, checksum }.at_end()
+    else => none
+  }
+}
+
+// A recovery that has just reached the end of the last of these records.
+pub spec fn Found.at_end(self) -> Scan { Scan { found: self, at: @size, checksum: @checksum } }
+
+// Goes forward through the bytes that come next, and stops at the first thing that it can't accept.
+pub spec fn Scan.over(self, rest: [u8]) -> Scan {
+  decreases rest.size
+  claim @at <= result.at <= @at + rest.size
+
+  next = @step(rest) else return self
+  next.over(rest[next.at - @at..])
+}
+
+pub spec fn recovered(disk: [u8]) -> Found { Scan {}.over(disk).found }

@@ -17,6 +17,7 @@
 
 import crc
 import ./format
+import ./proofs/scanning { reads_in_parts, reads_padding }
 import ./proofs/sealing { blank_record, sealed }
 
 pub const block_size = 512
@@ -115,14 +116,50 @@ pub type Reader {
   // The end of the last good fragment, and the payloads that lie between `tail` and there.
   position: Tail = Tail {},
   unfinished: List<u8> = [],
+  // Every record that has been handed to a `visit`.
+  visited: ProofOnly<List<List<u8>>> = proof_only([]),
+}
+  claim @visited.size == @records
+
+// How far it has got, in the terms of format.stet.
+pub spec fn Reader.scan(self) -> format.Scan {
+  format.Scan {
+    found: format.Found { records: @visited, size: @tail.size, checksum: @tail.checksum },
+    at: @position.size,
+    checksum: @position.checksum,
+    unfinished: @unfinished,
+  }
 }
 
-pub fn Reader.new() -> Reader { Reader {} }
+// Whether it has found just what the format does in these bytes, which came after `start`, and has
+// said truly whether they were all good.
+spec fn Reader.has_read(self, start: format.Scan, bytes: [u8], is_good: Bool) -> Bool {
+  end = start.over(bytes)
+  is_good == (end.at == start.at + bytes.size)
+    and @scan().found == end.found
+    and if is_good { @scan() == end }
+}
+
+pub fn Reader.new() -> Reader {
+  claim result.scan() == format.Scan {}
+
+  Reader {}
+}
 
 // Calls `visit` with each record that ends in these bytes. They have to be the next whole blocks of
 // the log, or else all the rest of it. Returns false if it met something bad, which ends the log.
 pub fn Reader.read<E>(edit self, blocks: [u8], visit: fn([u8]) fails E) -> Bool fails E {
-  for block in blocks.chunks(block_size) {
+  proved require @scan().at % block_size == 0
+
+  spec start = (old self).scan()
+  claim if succeeds { @has_read(start, blocks, result) }
+
+  for at in 0..blocks.size by block_size {
+    invariant @has_read(start, blocks[..at], true)
+
+    block = blocks[at..min(at + block_size, blocks.size)]
+    proof reads_in_parts(start, blocks[..at], block)
+    proof reads_in_parts(start, blocks[..at + block.size], blocks[at + block.size..])
     if not @read_block(block, visit) { return false }
   }
 
@@ -131,11 +168,19 @@ pub fn Reader.read<E>(edit self, blocks: [u8], visit: fn([u8]) fails E) -> Bool 
 
 fn Reader.read_block<E>(edit self, block: [u8], visit: fn([u8]) fails E) -> Bool fails E {
   require block.size <= block_size
+  proved require @scan().at % block_size == 0
+
+  spec start = (old self).scan()
+  claim if succeeds { @has_read(start, block, result) }
 
   var at = 0
   while at < block.size {
+    invariant 0 <= at <= block.size and @position.size == start.at + at
+    invariant @scan().over(block[at..]) == start.over(block)
+
     rest = block[at..]
     if block_size - at <= header_size {
+      proof reads_padding(@scan(), rest)
       @position.size += rest.size
       return rest.all(byte => byte == 0)
     }
@@ -152,10 +197,10 @@ fn Reader.read_block<E>(edit self, block: [u8], visit: fn([u8]) fails E) -> Bool
 
     // Most records have one fragment, and those needn't be copied.
     if @unfinished.is_empty() {
-      visit(fragment.payload)
+      hand_over(fragment.payload, visit, edit @visited)
     } else {
       @unfinished.extend(fragment.payload)
-      visit(@unfinished)
+      hand_over(@unfinished, visit, edit @visited)
       @unfinished.clear()
     }
 
@@ -164,6 +209,13 @@ fn Reader.read_block<E>(edit self, block: [u8], visit: fn([u8]) fails E) -> Bool
   }
 
   true
+}
+
+// A claim can't see the calls of a closure, so every call of `visit` has to go through here.
+fn hand_over<E>(record: [u8], visit: fn([u8]) fails E, edit visited: ProofOnly<List<List<u8>>>)
+    fails E {
+  visit(record)
+  visited = proof_only(visited + [record])
 }
 
 type Fragment { checksum: u64, is_last: Bool, payload: [u8] }

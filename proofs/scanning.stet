@@ -1,0 +1,37 @@
+// Lemmas about format.stet's recovery.
+
+import ../format { Scan, padding }
+
+// Reading in two parts is the same as reading all at once, as long as something bad in the first
+// part is only taken for the end of the log if that part ends with its block.
+pub proof fn reads_in_parts(scan: Scan, first: [u8], second: [u8]) {
+  require scan.at >= 0
+  decreases first.size
+
+  spec middle = scan.over(first)
+  spec end = scan.at + first.size
+  claim if middle.at == end { scan.over(first + second) == middle.over(second) }
+  claim if middle.at < end and end % 512 == 0 { scan.over(first + second) == middle }
+
+  if scan.step(first) is some(next) {
+    step_ignores_what_follows(scan, first, second)
+    reads_in_parts(next, first[next.at - scan.at..], second)
+  }
+}
+
+pub proof fn step_ignores_what_follows(scan: Scan, first: [u8], second: [u8]) {
+  require scan.step(first) is not none
+  claim scan.step(first + second) == scan.step(first)
+}
+
+// Padding holds no records, and is only accepted if it's all zeros.
+pub proof fn reads_padding(scan: Scan, rest: [u8]) {
+  require scan.at >= 0, rest.size <= padding(scan.at)
+  decreases rest.size
+
+  spec end = scan.over(rest)
+  claim end == Scan { ..scan, at: end.at }
+  claim (end.at == scan.at + rest.size) == every byte in rest { byte == 0 }
+
+  if rest.size > 0 { reads_padding(Scan { ..scan, at: scan.at + 1 }, rest[1..]) }
+}
