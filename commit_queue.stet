@@ -29,8 +29,8 @@ pub type CommitQueue {
   pub readonly flushes: Size = 0,
   expected: Size = 0,
   waiting: List<u8> = [],
-  next_write_at: Size,
-  checksum: u64,
+  pub readonly next_write_at: Size,
+  pub readonly checksum: u64,
   // The records whose bytes are in `waiting`.
   pub readonly queued: ProofOnly<List<List<u8>>> = proof_only([]),
   // The record whose caller was last told to keep time or to lead, until that batch ends.
@@ -103,7 +103,7 @@ internal fn Batch.seal(take self) -> Sealed {
 // Returns the queue for a log that has this many records, all flushed, and ends at `tail`.
 pub fn CommitQueue.new(records: Size, tail: Tail) -> CommitQueue {
   claim result.safe == records and result.added == records and result.next_write_at == tail.size
-  claim result.checksum == tail.checksum
+  claim result.checksum == tail.checksum and result.phase is :idle
 
   CommitQueue {
     safe: records,

@@ -117,7 +117,7 @@ pub type Reader {
   position: Tail = Tail {},
   unfinished: List<u8> = [],
   // Every record that has been handed to a `visit`.
-  visited: ProofOnly<List<List<u8>>> = proof_only([]),
+  pub readonly visited: ProofOnly<List<List<u8>>> = proof_only([]),
 }
   claim @visited.size == @records
 

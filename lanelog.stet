@@ -7,7 +7,9 @@ part proofs/queue_steps
 import cost
 import tasks
 import ./commit_queue { CommitQueue }
+import ./format
 import ./fragments
+import ./proofs/scanning { reads_in_parts }
 import ./storage { Storage }
 
 // Recovery reads this much at a time, so a long log needs no more memory than a short one.
@@ -28,7 +30,13 @@ Error is Shown {
 pub locked port Wal = Log
 
 // It's unique because two copies would write over each other's records.
-pub unique port type Log { queue: CommitQueue, waits: Waits, pub readonly recovery: Recovery }
+pub unique port type Log {
+  queue: CommitQueue,
+  waits: Waits,
+  pub readonly recovery: Recovery,
+  // The records that `open` handed to `replay`, in order.
+  replayed: ProofOnly<List<List<u8>>>,
+}
   // Whatever methods are added, only the end of a batch makes a record safe.
   claim every method except [finish_batch] { @queue.safe == old @queue.safe }
 
@@ -49,6 +57,16 @@ fn Waits.wake_lanes(self) { @batch_ended.wake_all() }
 // What `open` found: how many records, and how many bytes after them that it cut off.
 pub data Recovery { records: Size, dropped_bytes: Size }
 
+// Whether everything that the disk has said so far agrees with its holding these bytes.
+spec fn disk_holds(disk: [u8]) -> Bool {
+  (every Storage.size() returned answer {
+    if answer is :ok(size) { size == disk.size }
+  })
+    and every Storage.read(at, _) returned answer {
+      if answer is :ok(bytes) { appears_at(disk, bytes, at) }
+    }
+}
+
 // Recovers the log that's on the disk, which may be empty. It calls `replay` with each record in
 // order, stops at the first bad or unfinished one, and truncates the disk there.
 //
@@ -58,6 +76,37 @@ pub data Recovery { records: Size, dropped_bytes: Size }
 // of the last one, so that they can share this one too. Keep it shorter than a flush.
 pub fn open<E>(replay: fn([u8]) fails E, gather_time: Duration = 500us) -> Log fails Error | E
     uses storage.Storage, tasks {
+  // It replays just the records that the format finds on the disk, and carries on after them.
+  claim every disk: List<u8> {
+    found = format.recovered(disk)
+    if succeeds and disk_holds(disk) {
+      result.replayed == found.records
+        and result.recovery.records == found.records.size
+        and result.recovery.dropped_bytes == disk.size - found.size
+        and result.queue.safe == found.records.size
+        and result.queue.added == found.records.size
+        and result.queue.next_write_at == found.size
+        and result.queue.checksum == found.checksum
+    }
+  }
+
+  claim if succeeds {
+    result.queue.phase is :idle and result.waits.gather_time == gather_time
+  }
+
+  // It only ever truncates at the end of those records, and does if there's anything after them.
+  claim before Storage.truncate(size) {
+    every disk: List<u8> {
+      if disk_holds(disk) { size == format.recovered(disk).size }
+    }
+  }
+
+  claim if succeeds and result.recovery.dropped_bytes > 0 { Storage.truncate called }
+
+  // The disk doesn't change while it's being read, which would leave those claims about nothing.
+  claim before Storage.size { not Storage.truncate called }
+  claim before Storage.read { not Storage.truncate called }
+
   // Whatever is replayed has been flushed, and so has any truncation.
   claim before Storage.read { Storage.flush returned :done }
   claim after Storage.truncate(_) returned :done { Storage.flush called }
@@ -80,7 +129,26 @@ pub fn open<E>(replay: fn([u8]) fails E, gather_time: Duration = 500us) -> Log f
   size = disk_size()
   var reader = fragments.Reader.new()
   for at in 0..size by read_size {
+    invariant reader.scan().at == at
+    invariant every disk: List<u8> {
+      if disk_holds(disk) {
+        disk.size == size and reader.scan().over(disk[at..]) == format.Scan {}.over(disk)
+      }
+    }
+
     blocks = read(at, min(read_size, size - at))
+    prove every disk: List<u8> {
+      if disk_holds(disk) {
+        next = reader.scan().over(blocks)
+        end = at + blocks.size
+        format.Scan {}.over(disk) == if next.at == end { next.over(disk[end..]) } else { next }
+      }
+    } by {
+      if disk_holds(disk) {
+        reads_in_parts(reader.scan(), blocks, disk[at + blocks.size..])
+      }
+    }
+
     if not reader.read(blocks, replay) { break }
   }
 
@@ -95,6 +163,7 @@ pub fn open<E>(replay: fn([u8]) fails E, gather_time: Duration = 500us) -> Log f
     queue: CommitQueue.new(reader.records, reader.tail),
     waits: Waits { gather_time, batch_ended: tasks.Notify.new() },
     recovery,
+    replayed: reader.visited,
   }
 }
 
