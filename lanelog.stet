@@ -4,7 +4,6 @@ pub module
 
 part proofs/queue_steps
 
-import cost
 import tasks
 import ./commit_queue { CommitQueue }
 import ./format
@@ -253,9 +252,6 @@ unique type Timekeeping { number: Size } cleanup Wal.abandon_gathering(number)
 // them leads, and this returns when the batch has ended. If time runs out first, or this caller is
 // canceled, the gathering ends.
 fn keep_time(number: Size, waits: Waits) -> Step? {
-  // It keeps to its time, so the others aren't held up for longer.
-  claim cost.wait_time() <= max(waits.gather_time, 0s)
-
   timekeeping = Timekeeping { number }
   is_led = waits.batch_ended.wait_until(waits.gather_time, () => not Wal.is_gathering(number))
   if not is_led { Wal.end_gathering(number) }
