@@ -94,9 +94,14 @@ pub spec fn Found.at_end(self) -> Scan { Scan { found: self, at: @size, checksum
 pub spec fn Scan.over(self, rest: [u8]) -> Scan {
   decreases rest.size
   claim @at <= result.at <= @at + rest.size
+  claim result.found == @found or @at < result.found.size <= result.at
 
   next = @step(rest) else return self
   next.over(rest[next.at - @at..])
 }
 
-pub spec fn recovered(disk: [u8]) -> Found { Scan {}.over(disk).found }
+pub spec fn recovered(disk: [u8]) -> Found {
+  claim 0 <= result.size <= disk.size
+
+  Scan {}.over(disk).found
+}

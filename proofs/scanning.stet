@@ -35,3 +35,33 @@ pub proof fn reads_padding(scan: Scan, rest: [u8]) {
 
   if rest.size > 0 { reads_padding(Scan { ..scan, at: scan.at + 1 }, rest[1..]) }
 }
+
+// More bytes either add records to those that were found, or change nothing.
+pub proof fn finds_no_less(scan: Scan, first: [u8], second: [u8]) {
+  decreases first.size + second.size
+
+  spec shorter = scan.over(first).found
+  spec longer = scan.over(first + second).found
+  claim shorter.records.is_prefix_of(longer.records)
+  claim shorter == longer or shorter.records.size < longer.records.size
+
+  if scan.step(first) is some(next) {
+    step_ignores_what_follows(scan, first, second)
+    finds_no_less(next, first[next.at - scan.at..], second)
+  } else if scan.step(first + second) is some(next) {
+    finds_no_less(next, [], (first + second)[next.at - scan.at..])
+  }
+}
+
+// The bytes after the last record make no difference to what's found.
+pub proof fn stops_at_last_record(scan: Scan, rest: [u8]) {
+  decreases rest.size
+
+  spec found = scan.over(rest).found
+  claim found == scan.found or scan.over(rest[..found.size - scan.at]) == found.at_end()
+
+  if found != scan.found and scan.step(rest) is some(next) {
+    stops_at_last_record(next, rest[next.at - scan.at..])
+    prove scan.step(rest[..found.size - scan.at]) == next
+  }
+}
