@@ -109,7 +109,7 @@ proof fn reads_record(scan: Scan, record: [u8]) {
   }
 }
 
-proof fn reads_fragment(scan: Scan, record: [u8]) {
+pub proof fn reads_fragment(scan: Scan, record: [u8]) {
   require scan.at >= 0
 
   spec checksum = crc.crc64_of(scan.checksum, body(scan.at, record))
