@@ -188,10 +188,12 @@ pub fn CommitQueue.take_batch(edit self) -> Batch {
   claim @taken == @added and result.bytes == old @waiting and result.records == old @queued
   claim result.at == old @next_write_at and result.previous_checksum == @checksum
   claim @next_write_at == result.at + result.bytes.size
+  claim result.bytes.size == result.written().bytes.size
 
   // A leader's batch holds its own record. Only a second batch, which no leader takes, wouldn't.
   claim if old @taken == @safe and @in_charge is some(leader) { old @taken <= leader < @taken }
 
+  proof sealing_writes_the_records(@next_write_at, @checksum, @queued)
   batch = Batch {
     at: @next_write_at,
     previous_checksum: @checksum,

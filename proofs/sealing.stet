@@ -35,6 +35,7 @@ pub spec fn sealed(log_size: Int, previous: u64, bytes: [u8]) -> Written {
 // Sealing a batch gives its records as the format defines them.
 pub proof fn sealing_writes_the_records(log_size: Int, previous: u64, records: [List<u8>]) {
   claim sealed(log_size, previous, blank(log_size, records)) == written(log_size, previous, records)
+  claim blank(log_size, records).size == written(log_size, previous, records).bytes.size
 
   seals_records(log_size, previous, records, [])
 }
