@@ -54,6 +54,11 @@ pub type CommitQueue {
     if old @phase is :stopped(_) { @phase == old @phase and @safe == old @safe }
   }
 
+  // The queue never stops by itself.
+  claim every method except [stop] {
+    if @phase is :stopped(_) { old @phase is :stopped(_) }
+  }
+
   // A batch doesn't grow once it's been taken, and no new leader starts until it has finished.
   claim every method except [take_batch] { @taken == old @taken }
   claim every method except [finish_batch] {

@@ -66,6 +66,17 @@ spec fn disk_holds(disk: [u8]) -> Bool {
     }
 }
 
+// Whether every call of the disk so far has done all that it was asked to.
+spec fn disk_has_worked() -> Bool {
+  (every Storage.size() returned answer { answer is :ok(_) })
+    and (every Storage.read(_, count) returned answer {
+      answer is :ok(bytes) and bytes.size == count
+    })
+    and (every Storage.write(_, _) returned answer { answer is :done })
+    and (every Storage.truncate(_) returned answer { answer is :done })
+    and every Storage.flush() returned answer { answer is :done }
+}
+
 // Recovers the log that's on the disk, which may be empty. It calls `replay` with each record in
 // order, stops at the first bad or unfinished one, and truncates the disk there.
 //
@@ -120,6 +131,9 @@ pub fn open<E>(replay: fn([u8]) fails E, gather_time: Duration = 500us) -> Log f
   }
 
   claim Storage.write never called
+
+  // Whatever is on a working disk, it only fails if `replay` does.
+  claim if fails { not disk_has_worked() or fragments.Reader.read failed _ }
 
   // A program that stopped without a power cut may have left records that were never flushed.
   // Those mustn't be replayed now and then be lost.
@@ -195,6 +209,9 @@ pub fn append(record: [u8]) -> Size fails Error uses Wal, storage.Storage, tasks
   claim Wal.take_batch.calls.size <= 1 and Storage.write.calls.size <= 1
   claim before Wal.take_batch { last Wal.next_step returned :lead }
 
+  // A second finish could land on the next leader's batch, before that's been flushed.
+  claim Wal.finish_batch.calls.size <= 1
+
   // It only asks about its own record, so that's the one that the queue puts in its batch.
   claim before Wal.next_step(number) { last Wal.add(record) returned added and added.0 == number }
 
@@ -217,6 +234,13 @@ pub fn append(record: [u8]) -> Size fails Error uses Wal, storage.Storage, tasks
   claim after Wal.finish_batch(_) returned _ { Waits.wake_lanes called }
 
   claim Storage.truncate never called
+
+  // It only blames the disk, or stops the log, if the disk has let down this call or another.
+  claim if fails :disk_failed(_) {
+    Wal.add failed _ or Wal.next_step returned :give_up(_) or not disk_has_worked()
+  }
+
+  claim if Wal.stop called { not disk_has_worked() }
 
   if tasks.is_canceled() { fail :canceled }
 
