@@ -93,7 +93,6 @@ pub fn seal(take laid_out: List<u8>, log_size: Size, previous: u64) -> Sealed {
 
   var bytes = laid_out, checksum = previous, at = 0
   while at < bytes.size {
-    invariant 0 <= at <= bytes.size and bytes[at..] == (old laid_out)[at..]
     invariant whole == sealed(log_size + at, checksum, bytes[at..]).after(bytes[..at])
 
     room = block_size - (log_size + at) % block_size

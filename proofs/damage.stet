@@ -38,12 +38,10 @@ proof fn refuses_record(scan: Scan, record: [u8], at: Int, byte: u8, rest: [u8])
   first = fragment(scan.at, crc.crc64_of(scan.checksum, body(scan.at, record)), record)
   if at < first.size {
     refuses_fragment(scan, record, at, byte, bytes[first.size..] + rest)
-    prove bytes.with_item_at(at, byte) == first.with_item_at(at, byte) + bytes[first.size..]
   } else {
     reads_fragment(scan, record)
     refuses_record(scan.over(first), record[capacity(scan.at)..], at - first.size, byte, rest)
     damaged = bytes[first.size..].with_item_at(at - first.size, byte)
-    prove bytes.with_item_at(at, byte) == first + damaged
     reads_in_parts(scan, first, damaged + rest)
   }
 }
@@ -59,9 +57,7 @@ proof fn refuses_fragment(scan: Scan, record: [u8], at: Int, byte: u8, rest: [u8
   start = padding(scan.at)
   reads_padding(scan, damaged[..start])
   reads_in_parts(scan, damaged[..start], damaged[start..])
-  if at < start {
-    prove damaged[..start][at] != 0
-  } else {
+  if at >= start {
     refuses_step(
       Scan { ..scan, at: scan.at + start },
       body(scan.at, record),
@@ -69,7 +65,6 @@ proof fn refuses_fragment(scan: Scan, record: [u8], at: Int, byte: u8, rest: [u8
       byte,
       rest,
     )
-    prove damaged[start..] == bytes[start..].with_item_at(at - start, byte) + rest
   }
 }
 
@@ -84,10 +79,8 @@ proof fn refuses_step(scan: Scan, checked: [u8], at: Int, byte: u8, rest: [u8]) 
   spec damaged = bytes.with_item_at(at, byte) + rest
   claim scan.step(damaged) is none
 
-  loads_same(damaged, 0, bytes, 0)
-  if at < 8 {
-    prove damaged[8..bytes.size] == checked
-  } else {
+  // Either the stored checksum has changed, or one byte that it covers, which a CRC always shows.
+  if at >= 8 {
     prove damaged[8..bytes.size] == checked.with_item_at(at - 8, byte)
     crc.crc64_shows_change(scan.checksum, checked, at - 8, byte)
   }

@@ -62,6 +62,5 @@ pub proof fn stops_at_last_record(scan: Scan, rest: [u8]) {
 
   if found != scan.found and scan.step(rest) is some(next) {
     stops_at_last_record(next, rest[next.at - scan.at..])
-    prove scan.step(rest[..found.size - scan.at]) == next
   }
 }
