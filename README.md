@@ -56,17 +56,38 @@ On four quiet cores that takes about 4 s and 15,000 flushes, which is one for ea
 The peak is 46 MB. Of that, 34 MB is the log's 17 MB twice over, on the simulated disk and in what `cut_power` returns. The log itself holds only the records that are waiting for a flush.
 
 ## What's proved
-- `append` only returns if the queue has said that its record is safe, or it has finished a batch itself. It only finishes a batch once the disk has confirmed the write of the very bytes that sealing the batch returned, and then a flush. Sealing, which fills in the checksums, doesn't change their number. That it changes nothing else is only tested.
-- In the queue, only the end of a batch makes records safe, and not those that were added after the batch was taken. Each batch starts where the last one ended, and is given the last checksum that was flushed. There's one leader at a time, and once the log has stopped, nothing more becomes safe.
-- A caller that's told to lead finishes its batch or stops the log before it returns.
-- Recovery flushes before it reads, and never writes. It doesn't truncate after a read that failed or came up short, and doesn't succeed with a truncation unflushed.
-- The parser of a fragment can't panic, and only accepts one that's all there and matches its checksum.
+format.stet defines the bytes that records become, and the records that a recovery finds in any bytes. The code is proved against that definition, and the rules are proved of the definition.
+
+**Appending** (lanelog.stet, commit_queue.stet)
+- `append` only returns if the queue has said that its record is safe, or it has finished a batch itself. It finishes at most one, and only once the disk has confirmed a write of just that batch's records, in the log's format, and then a flush.
+- A batch holds every record that was added since the last one, in order, including its leader's own. Only the end of a batch makes records safe, and not those that were added after it was taken. There's one leader at a time, and once the log has stopped, the queue calls nothing more safe.
+- Each of the log's locked steps does just what the queue's does, except that a stopped log refuses to add a record.
+- A lane that's told to lead finishes its batch or stops the log, and wakes the others. One that's told to keep time ends the gathering, or sees that it has ended, and asks for its next step. These say what a lane has done by the time it returns, and not that it does return.
+- Short of a panic or a limit, `append` only stops the log after one of its calls of the disk has gone wrong. It only fails with `:disk_failed` then, or if the log has stopped.
+
+**Recovering** (lanelog.stet, fragments.stet)
+- If `open` succeeds, it has joined the fragments into just the records that the format finds on the disk, and the log carries on after the last of them. It truncates exactly there, and nowhere else. The last step, which passes each record to `replay`, is only tested.
+- It flushes before it reads, and never writes. It doesn't truncate after a read that failed or came up short, and doesn't succeed with a truncation unflushed.
+- Whatever the disk holds, it only fails if a call of the disk goes wrong or `replay` fails. The parser of a fragment can't panic.
+
+**The format** (proofs/round_trip.stet, proofs/damage.stet)
+- Reading undoes writing. Records that are written after any recovery come back after just those that it found, and its truncation loses none.
+- No bytes that a cut leaves after the flushed ones can lose, change or move a flushed record.
+- A record that's cut short at any byte isn't returned. Nor is one with a single changed byte, or anything after it, unless that byte is part of a fragment's size. That case and wider damage are only tested.
+
+**All together, in a model** (proofs/night.stet)
+- From any disk, and in any order of the lanes' calls, every acknowledged record comes back intact and at the position that it was given, whatever a cut leaves after the flushed bytes. The model runs the real queue and the real sealing. It's written to follow the claims of `open` and `append`, but nothing proves that it does.
+
+The proofs assume that the disk keeps the promises in storage.stet, that the runtime's lock works, and that `replay` doesn't use the log's disk. Those about `open` are checked for the `replay` closures that this project passes.
 
 ## What's only tested
-Those are proofs about the parts. That they add up to the rules in NOTES.md is tested, and so are the encoding, the joining of fragments, where recovery truncates, the waking of lanes, the batching and its timekeeping, and the simulated disk.
-- The format is compared with a plain version, and a sample log is cut short and damaged at every byte.
+That real threads keep the rules in NOTES.md from end to end is tested. So is that no lane waits forever, how long a timekeeper waits, that busy lanes share flushes, what a cancel, a panic or a limit does, and the simulated disk.
+- The format is compared with a plain version, and a sample log is cut short and damaged at every byte. Whole blocks are also lost, repeated, swapped and blanked.
 - The simulated disk is compared with a plain version, and its flushes are timed on the real clock.
 - The power is cut at each call of the disk, and again during the next recovery or the appends after it.
-- Lanes run in simulated orders with disk faults, deadlines and panics, and on real threads at full size.
+- Lanes run in simulated orders with disk faults, deadlines and panics, and on real threads at full size. A timekeeper is stopped at each of its steps.
 
-Sums of sizes, the positions that sealing uses, and that a batch is only taken while there's a leader or the log has stopped, are checked at run time. The checksum has 64 bits, so random damage has about one chance in 2^64 of passing. It's no defense against forgery.
+## What's checked at run time
+Sums of sizes, the positions that sealing uses, that a lane only asks about a record that was added, and that a batch is only taken while there's a leader or the log has stopped.
+
+The checksum has 64 bits, so random damage has about one chance in 2^64 of passing. It's no defense against forgery.
