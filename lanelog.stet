@@ -233,6 +233,8 @@ pub fn append(record: [u8]) -> Size fails Error uses Wal, storage.Storage, tasks
   claim before Waits.wait_for_batch { last Wal.next_step returned none }
   claim after Wal.finish_batch(_) returned _ { Waits.wake_lanes called }
 
+  // It writes where the disk says that it ends, so it overwrites nothing and leaves no gap.
+  claim before Storage.write(at, _) { last Storage.size() returned answer and answer == :ok(at) }
   claim Storage.truncate never called
 
   // It only blames the disk, or stops the log, if the disk has let down this call or another.
