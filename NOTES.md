@@ -18,7 +18,7 @@
 - The padding before a record counts as part of it, so damage there ends the log too.
 - A disk that holds something other than a log is truncated to nothing when it's opened.
 - If `replay` fails, `open` fails in the same way and truncates nothing.
-- One failed write or flush fails every append that's waiting, and all later ones, until the log is opened again. So does a panic or a limit that stops an append in the middle of its flush.
+- One failed call of the disk fails every append that's waiting, and all later ones, until the log is opened again. So does a panic or a limit that stops an append in the middle of its flush.
 - An append that's already canceled adds nothing. One that's canceled while it waits fails with `:canceled`, and its record goes out with the next flush.
 - If the first append of a batch is canceled while the others gather, the batch is flushed at once, and that append may succeed. If a panic or a limit stops it then, one of the others flushes the batch.
 - An append that's flushing for the others carries on for up to 5 s past its own cancel or deadline. If the disk takes longer still, the log stops.

@@ -38,7 +38,9 @@ fn main() {
 | `Platter.cut_power_after(calls)` | Has the simulated power fail in the middle of a later call of the disk. |
 | `Platter.cut_power(seed)` | Cuts it now, and returns the bytes that survive. What wasn't flushed may be kept, lost, torn or garbled. |
 
-**If `append` fails, the record may still come back,** so don't append it again until a recovery has shown that it's missing. After `:disk_failed`, open the log again. Keep only one log open on a disk.
+**If `append` fails, the record may still come back,** so don't append it again until a recovery has shown that it's missing. After `:disk_failed`, open the log again.
+
+**Keep only one log open on a disk, and call `append` inside the same `Storage` as `open`.** A log writes to whichever `Storage` is nearest. It stops if that doesn't end where the log does, but it can't tell apart two disks of the same size, or notice a second log that writes at the same moment.
 
 For another disk, provide the port in storage.stet. The format is described at the top of fragments.stet, and the batching at the top of commit_queue.stet.
 
@@ -60,10 +62,11 @@ format.stet defines the bytes that records become, and the records that a recove
 
 **Appending** (lanelog.stet, commit_queue.stet)
 - `append` only returns if the queue has said that its record is safe, or it has finished a batch itself. It finishes at most one, and only once the disk has confirmed a write of just that batch's records, in the log's format, and then a flush.
+- It only writes where the disk has just said that it ends.
 - A batch holds every record that was added since the last one, in order, including its leader's own. Only the end of a batch makes records safe, and not those that were added after it was taken. There's one leader at a time, and once the log has stopped, the queue calls nothing more safe.
 - Each of the log's locked steps does just what the queue's does, except that a stopped log refuses to add a record.
 - A lane that's told to lead finishes its batch or stops the log, and wakes the others. One that's told to keep time ends the gathering, or sees that it has ended, and asks for its next step. These say what a lane has done by the time it returns, and not that it does return.
-- Short of a panic or a limit, `append` only stops the log after one of its calls of the disk has gone wrong. It only fails with `:disk_failed` then, or if the log has stopped.
+- Short of a panic or a limit, `append` only stops the log after one of its calls of the disk has gone wrong, or the disk doesn't end where the log does. It only fails with `:disk_failed` then, or if the log has stopped.
 
 **Recovering** (lanelog.stet, fragments.stet)
 - If `open` succeeds, it has joined the fragments into just the records that the format finds on the disk, and the log carries on after the last of them. It truncates exactly there, and nowhere else. The last step, which passes each record to `replay`, is only tested.

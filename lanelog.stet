@@ -77,6 +77,11 @@ spec fn disk_has_worked() -> Bool {
     and every Storage.flush() returned answer { answer is :done }
 }
 
+// Whether the disk has said that it ends somewhere other than where the leader's batch goes.
+spec fn disk_ends_elsewhere() -> Bool {
+  last Wal.take_batch returned batch and last Storage.size() returned :ok(size) and size != batch.at
+}
+
 // Recovers the log that's on the disk, which may be empty. It calls `replay` with each record in
 // order, stops at the first bad or unfinished one, and truncates the disk there.
 //
@@ -181,7 +186,8 @@ pub fn open<E>(replay: fn([u8]) fails E, gather_time: Duration = 500us) -> Log f
 }
 
 // Adds a record of any size to the log, and waits until it's safe from a power cut. Returns its
-// number, which is how many records a recovery will replay before it.
+// number, which is how many records a recovery will replay before it. The Storage around the call
+// has to be the one that the log was opened on.
 //
 // If this fails, the record may or may not come back. Once it has failed with `:disk_failed` it
 // always will, until the log is opened again.
@@ -239,10 +245,13 @@ pub fn append(record: [u8]) -> Size fails Error uses Wal, storage.Storage, tasks
 
   // It only blames the disk, or stops the log, if the disk has let down this call or another.
   claim if fails :disk_failed(_) {
-    Wal.add failed _ or Wal.next_step returned :give_up(_) or not disk_has_worked()
+    Wal.add failed _
+      or Wal.next_step returned :give_up(_)
+      or not disk_has_worked()
+      or disk_ends_elsewhere()
   }
 
-  claim if Wal.stop called { not disk_has_worked() }
+  claim not Wal.stop called or not disk_has_worked() or disk_ends_elsewhere()
 
   if tasks.is_canceled() { fail :canceled }
 
@@ -315,6 +324,11 @@ fn commit_batch() fails Error {
   batch = Wal.take_batch()
   at = batch.at
   sealed = batch.seal()
+
+  // Something else has changed the disk, or it's another log's. A write would destroy records, or
+  // leave a gap that no recovery gets past.
+  if disk_size() != at { fail :disk_failed("it doesn't end where the log does") }
+
   write(at, sealed.bytes)
   flush()
   Wal.finish_batch(sealed.checksum)

@@ -66,7 +66,7 @@ fn bowl(night: Night, lane: Int, recovered: Int, last: Int) -> Int {
   for roll in recovered..night.rolls_per_lane {
     make_roll(edit bytes, lane, roll)
     number = lanelog.append(bytes) catch :disk_failed(_) { return roll }
-    if number == last { Platter.cut_power_after(1) }
+    if number == last { Platter.cut_power_after(2) }
   }
 
   night.rolls_per_lane

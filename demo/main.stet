@@ -64,7 +64,7 @@ fn print_scores(log: lanelog.Log, scores: [Score]) {
 fn main() {
   surviving = with Platter = SimulatedDisk.new([]), Storage = drive {
     (log, scores) = recover()
-    Platter.cut_power_after(25)  // That's in the middle of the thirteenth flush.
+    Platter.cut_power_after(38)  // That's in the middle of the thirteenth flush.
     finish_games(log, scores)
     Platter.cut_power(seed: 1)
   }

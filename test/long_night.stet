@@ -11,7 +11,7 @@ const rolls_per_lane = 10_000
 const flush_time = 100us
 
 // How many calls of the disk each session gets before the power fails.
-const sessions: List<Size?> = [3001, 4000, 5002, none]
+const sessions: List<Size?> = [4502, 6001, 7504, none]
 
 data Broken { rule: Text }
 

@@ -80,20 +80,21 @@ test "a lane that's canceled while the others gather still flushes for them" {
   }
 }
 
-test "a failed write or flush fails everyone who's waiting, and stops the log" {
+test "a failed call of the disk fails everyone who's waiting, and stops the log" {
   with Wal = open() {
     expect lanelog.append([1]) == 0
-    if each(true, false) {
-      Storage.write.answer_next(:failed("worn out"))
-    } else {
-      Storage.flush.answer_next(:failed("worn out"))
+    call = each("size", "write", "flush")
+    match call {
+      "size" => Storage.size.answer_next(:failed("worn out"))
+      "write" => Storage.write.answer_next(:failed("worn out"))
+      else => Storage.flush.answer_next(:failed("worn out"))
     }
 
     tasks.each_index(3, _ => { expect lanelog.append([2]) fails :disk_failed("worn out") })
 
     // The disk would work again, but there may be a hole in the log.
     expect lanelog.append([3]) fails :disk_failed("worn out")
-    expect Storage.write.calls.size == 2
+    expect Storage.write.calls.size == if call == "size" { 1 } else { 2 }
   }
 }
 

@@ -84,8 +84,8 @@ fn play_until_cut(edit disk: List<u8>, session: Session) -> Int {
 }
 
 test "wherever the power fails twice running, every acknowledged roll comes back" {
-  first_cut = each(0..20)
-  for second_cut in 0..12 {
+  first_cut = each(0..30)
+  for second_cut in 0..18 {
     var disk = List<u8>()
     session = Session {
       number: 0,
@@ -108,7 +108,7 @@ test "wherever the power fails twice running, every acknowledged roll comes back
   }
 }
 
-type Calls = Int where 0 <= it <= 16
+type Calls = Int where 0 <= it <= 24
 type Cuts = List<(Calls, Int)> where it.size <= 5
 
 test "forty lanes keep their rolls through one cut after another" (cuts: Cuts) {
