@@ -66,11 +66,11 @@ format.stet defines the bytes that records become, and the records that a recove
 - A batch holds every record that was added since the last one, in order, including its leader's own. Only the end of a batch makes records safe, and not those that were added after it was taken. There's one leader at a time, and once the log has stopped, the queue calls nothing more safe.
 - Each of the log's locked steps does just what the queue's does, except that a stopped log refuses to add a record.
 - A lane that's told to lead finishes its batch or stops the log, and wakes the others. One that's told to keep time ends the gathering, or sees that it has ended, and asks for its next step. These say what a lane has done by the time it returns, and not that it does return.
-- Short of a panic or a limit, `append` only stops the log after one of its calls of the disk has gone wrong, or the disk doesn't end where the log does. It only fails with `:disk_failed` then, or if the log has stopped.
+- Short of a panic or a limit, `append` only stops the log after one of its calls of the disk has gone wrong, or the disk doesn't end where the log does. It only fails with `:disk_failed` then, or if the log has stopped. It only fails with `:canceled` if it was told that its task is canceled, or one of its waits was cut short.
 
 **Recovering** (lanelog.stet, fragments.stet)
 - If `open` succeeds, it has joined the fragments into just the records that the format finds on the disk, and the log carries on after the last of them. It truncates exactly there, and nowhere else. The last step, which passes each record to `replay`, is only tested.
-- It flushes before it reads, and never writes. It doesn't truncate after a read that failed or came up short, and doesn't succeed with a truncation unflushed.
+- It flushes before it reads, never reads past the end, and never writes. It doesn't truncate after a read that failed or came up short, and doesn't succeed with a truncation unflushed.
 - Whatever the disk holds, it only fails if a call of the disk goes wrong or `replay` fails. The parser of a fragment can't panic.
 
 **The format** (proofs/round_trip.stet, proofs/damage.stet)

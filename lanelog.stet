@@ -53,6 +53,8 @@ fn Waits.wait_for_batch(self) -> tasks.WaitEnd { @batch_ended.wait() }
 
 fn Waits.wake_lanes(self) { @batch_ended.wake_all() }
 
+fn is_lane_canceled() -> Bool { tasks.is_canceled() }
+
 // What `open` found: how many records, and how many bytes after them that it cut off.
 pub data Recovery { records: Size, dropped_bytes: Size }
 
@@ -128,6 +130,11 @@ pub fn open<E>(replay: fn([u8]) fails E, gather_time: Duration = 500us) -> Log f
   claim if succeeds { last Storage.flush returned :done }
   claim if succeeds {
     every Storage.truncate(_) returned answer { answer is :done }
+  }
+
+  // It never reads past the end, which a working disk may refuse.
+  claim before Storage.read(at, count) {
+    last Storage.size() returned :ok(size) and at + count <= size
   }
 
   // Nothing is cut off unless every read was answered in full.
@@ -253,7 +260,14 @@ pub fn append(record: [u8]) -> Size fails Error uses Wal, storage.Storage, tasks
 
   claim not Wal.stop called or not disk_has_worked() or disk_ends_elsewhere()
 
-  if tasks.is_canceled() { fail :canceled }
+  // Nor does it give up on a record for no reason. `Log.add` only fails if the log has stopped.
+  claim if fails :canceled {
+    Wal.add failed _
+      or is_lane_canceled returned true
+      or (last Waits.wait_for_batch returned end and end is not :woke)
+  }
+
+  if is_lane_canceled() { fail :canceled }
 
   (number, waits) = Wal.add(record)
   var step = Wal.next_step(number)
@@ -447,5 +461,5 @@ fn flush() fails Error {
 }
 
 fn unanswered() -> Error {
-  if tasks.is_canceled() { :canceled } else { :disk_failed("no answer") }
+  if is_lane_canceled() { :canceled } else { :disk_failed("no answer") }
 }
