@@ -34,6 +34,24 @@ test "a reopened log carries on where it left off" (first: RecordSizes, second: 
   expect Platter.cut_power(0) == image_of(records).bytes
 }
 
+test "a record that's larger than several of a recovery's reads comes back whole, or not at all" {
+  records: List<List<u8>> = [[1], List.filled_by(300_000, i => u8(i % 251))]
+  with Wal = open() {
+    for number, record in records { expect lanelog.append(record) == number }
+  }
+
+  bytes = Platter.cut_power(0)
+  expect bytes == image_of(records).bytes
+
+  lost = each(0, 1, 150_000)
+  with Platter = SimulatedDisk.new(copy bytes[..bytes.size - lost]),
+      Storage = Drive { flush_time: 1s } {
+    var recovered = List<List<u8>>()
+    _ = lanelog.open(record => recovered.push(record))
+    expect recovered == if lost == 0 { records[..] } else { records[..1] }
+  }
+}
+
 test "forty busy lanes share each flush" {
   with Wal = lanelog.open(_ => {}, gather_time: 500ms) {
     cores.each(40, lane => {
