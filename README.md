@@ -65,13 +65,13 @@ format.stet defines the bytes that records become, and the records that a recove
 - It only writes where the disk has just said that it ends.
 - A batch holds every record that was added since the last one, in order, including its leader's own. Only the end of a batch makes records safe, and not those that were added after it was taken. There's one leader at a time, and once the log has stopped, the queue calls nothing more safe.
 - Each of the log's locked steps does just what the queue's does, except that a stopped log refuses to add a record.
-- A lane that's told to lead finishes its batch or stops the log, and wakes the others. One that's told to keep time ends the gathering, or sees that it has ended, and asks for its next step. These say what a lane has done by the time it returns, and not that it does return.
+- A lane that's told to lead finishes its batch or stops the log, and makes the call that wakes the others. One that's told to keep time ends the gathering, or sees that it has ended, and asks for its next step. These say what a lane has done by the time it returns. That it does return, and that the wake reaches every lane, is only tested.
 - Short of a panic or a limit, `append` only stops the log after one of its calls of the disk has gone wrong, or the disk doesn't end where the log does. It only fails with `:disk_failed` then, or if the log has stopped. It only fails with `:canceled` if it was told that its task is canceled, or one of its waits was cut short.
 
 **Recovering** (lanelog.stet, fragments.stet)
 - If `open` succeeds, it has joined the fragments into just the records that the format finds on the disk, and the log carries on after the last of them. It truncates exactly there, and nowhere else. The last step, which passes each record to `replay`, is only tested.
 - It flushes before it reads, never reads past the end, and never writes. It doesn't truncate after a read that failed or came up short, and doesn't succeed with a truncation unflushed.
-- Whatever the disk holds, it only fails if a call of the disk goes wrong or `replay` fails. The parser of a fragment can't panic.
+- Whatever the disk holds, it only fails if a call of the disk goes wrong or `replay` fails. The parser of a fragment can't panic. That the rest of `open` doesn't is only tested.
 
 **The format** (proofs/round_trip.stet, proofs/damage.stet)
 - Reading undoes writing. Records that are written after any recovery come back after just those that it found, and its truncation loses none.
@@ -81,16 +81,17 @@ format.stet defines the bytes that records become, and the records that a recove
 **All together, in a model** (proofs/night.stet)
 - From any disk, and in any order of the lanes' calls, every acknowledged record comes back intact and at the position that it was given, whatever a cut leaves after the flushed bytes. The model runs the real queue and the real sealing. It's written to follow the claims of `open` and `append`, but nothing proves that it does.
 
-The proofs assume that the disk keeps the promises in storage.stet, that the runtime's lock works, and that `replay` doesn't use the log's disk. Those about `open` are checked for the `replay` closures that this project passes.
+The proofs assume that the disk keeps the promises in storage.stet, that only this log changes it, that the runtime's lock works, and that `replay` doesn't use the log's disk. Those about `open` are checked for the `replay` closures that this project passes.
 
 ## What's only tested
 That real threads keep the rules in NOTES.md from end to end is tested. So is that no lane waits forever, how long a timekeeper waits, that busy lanes share flushes, what a cancel, a panic or a limit does, and the simulated disk.
 - The format is compared with a plain version, and a sample log is cut short and damaged at every byte. Whole blocks are also lost, repeated, swapped and blanked.
 - The simulated disk is compared with a plain version, and its flushes are timed on the real clock.
+- On a disk that writes wherever it's told to, a log meets a second log, the wrong disk and a disk that's been cut short.
 - The power is cut at each call of the disk, and again during the next recovery or the appends after it.
 - Lanes run in simulated orders with disk faults, deadlines and panics, and on real threads at full size. A timekeeper is stopped at each of its steps.
 
 ## What's checked at run time
 Sums of sizes, the positions that sealing uses, that a lane only asks about a record that was added, and that a batch is only taken while there's a leader or the log has stopped.
 
-The checksum has 64 bits, so random damage has about one chance in 2^64 of passing. It's no defense against forgery.
+The checksum has 64 bits, so random damage has about one chance in 2^64 of passing. It's no defense against forgery: a record can be crafted so that it passes after some chosen damage, even one flipped bit in its size.
