@@ -40,13 +40,21 @@ fn main() {
 
 **If `append` fails, the record may still come back,** so don't append it again until a recovery has shown that it's missing. After `:disk_failed`, open the log again.
 
-**Keep only one log open on a disk, and call `append` inside the same `Storage` as `open`.** A log writes to whichever `Storage` is nearest. It stops if that doesn't end where the log does, but it can't tell apart two disks of the same size, or notice a second log that writes at the same moment.
+**Keep only one log open on a disk, and call `append` inside the same `Storage` as `open`.**
 
 For another disk, provide the port in storage.stet. The format is described at the top of fragments.stet, and the batching at the top of commit_queue.stet.
 
 In the demo, the fuses blow mid-game, and the lanes recover their scores and play on:
 
     stet build demo/main.stet -o tmp/demo && tmp/demo
+
+## Limits
+- **Opening wipes a disk that was never a log.** It can't tell one from a log whose first write was torn, so it truncates it to nothing, and only `recovery.dropped_bytes` shows that. Check the path before you open it.
+- **Flushed records that go bad are taken for a torn tail.** Recovery truncates at the first bad record, even if good ones follow.
+- **A power cut mustn't hurt flushed bytes,** even those that share a sector with unflushed ones, since a flush carries on in the block where the last one ended.
+- **A log isn't tied to its disk.** It writes to whichever `Storage` is nearest, and stops if that doesn't end where the log does. It can't tell apart two disks of the same size, such as two empty ones, or notice a second log that writes at the same moment.
+- **The checksum is no defense against an attacker.** It has 64 bits, so random damage has about one chance in 2^64 of passing. But a record can be crafted so that it passes after some chosen damage, even one flipped bit in its size.
+- **One lane's panic or limit can stop the log for all.** It does if that lane has been told to lead a flush, even before it has written anything. Nothing that was acknowledged is lost, but the log has to be opened again.
 
 ## Speed
 In bench/busy_night.stet, forty threads log 600,000 rolls with flushes of 0.1 ms, and recover the whole log after each of three power cuts and again at the end:
@@ -93,5 +101,3 @@ That real threads keep the rules in NOTES.md from end to end is tested. So is th
 
 ## What's checked at run time
 Sums of sizes, the positions that sealing uses, that a lane only asks about a record that was added, and that a batch is only taken while there's a leader or the log has stopped.
-
-The checksum has 64 bits, so random damage has about one chance in 2^64 of passing. It's no defense against forgery: a record can be crafted so that it passes after some chosen damage, even one flipped bit in its size.
