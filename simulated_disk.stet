@@ -21,17 +21,51 @@ pub locked port Platter = SimulatedDisk
 // so it's undone by cutting its bytes off again.
 type Change = write(Size) | truncate(Size, List<u8>)
 
-pub port type SimulatedDisk {
+type File {
   // What reads see. Undoing the `unflushed` changes gives what was flushed, so that needs no copy.
-  current: List<u8>,
+  current: List<u8> = [],
   unflushed: Deque<Change> = Deque(),
   flushed_changes: Size = 0,
+}
+
+// Which files have the folder's two names.
+type Folder { log: FileId, spare: FileId? }
+type FileId = Size
+
+pub port type SimulatedDisk {
+  files: Map<FileId, File>,
+  next_file: FileId,
+  folder: Folder,
+  // What the folder was before each change that hasn't been flushed. A cut can bring back a file
+  // that's named here, so it isn't freed yet.
+  earlier_folders: Deque<Folder> = Deque(),
+  flushed_folder_changes: Size = 0,
   is_on: Bool = true,
   calls_left: Size? = none,
 }
 
-// Returns a disk that holds these bytes, all of them flushed.
-pub fn SimulatedDisk.new(take bytes: List<u8>) -> SimulatedDisk { SimulatedDisk { current: bytes } }
+// All that a disk holds. There's only a spare file if a checkpoint was interrupted.
+pub data Files { log: List<u8>, spare: List<u8>? = none }
+
+pub fn Files.size(self) -> Int { @log.size + (@spare?.size else 0) }
+
+// Returns a disk whose log's file holds these bytes, all of them flushed.
+pub fn SimulatedDisk.new(take bytes: List<u8>) -> SimulatedDisk {
+  SimulatedDisk.from_files(Files { log: bytes })
+}
+
+// Returns a disk that holds these files, all of them flushed.
+pub fn SimulatedDisk.from_files(take start: Files) -> SimulatedDisk {
+  Files { log, spare } = take start
+  var files = Map<FileId, File>(), folder = Folder { log: 0, spare: none }
+  files[0] = File { current: log }
+  if take spare is some(bytes) {
+    files[1] = File { current: bytes }
+    folder.spare = 1
+  }
+
+  SimulatedDisk { files, next_file: 2, folder }
+}
 
 // Lets this many more calls of Storage finish. The power fails in the middle of the next one.
 pub fn SimulatedDisk.cut_power_after(edit self, calls: Size) { @calls_left = calls }
@@ -39,9 +73,29 @@ pub fn SimulatedDisk.cut_power_after(edit self, calls: Size) { @calls_left = cal
 // Cuts the power if it's still on, and returns what's left on the disk. The seed decides what
 // happens to the changes that weren't flushed, so call it again to see another way it could have
 // gone.
-pub fn SimulatedDisk.cut_power(edit self, seed: Int) -> List<u8> {
+pub fn SimulatedDisk.cut_power_to_files(edit self, seed: Int) -> Files {
   @is_on = false
 
+  // Each name has its own fate, and so do the bytes of each file.
+  var rng = random.new(seed)
+  log = @file(@surviving_folder(edit rng).log).surviving(edit rng)
+  spare = @surviving_folder(edit rng).spare.map(id => @file(id).surviving(edit rng))
+  Files { log, spare }
+}
+
+// The same, but returns just the log's file, which is all that a recovery reads.
+pub fn SimulatedDisk.cut_power(edit self, seed: Int) -> List<u8> { @cut_power_to_files(seed).log }
+
+fn SimulatedDisk.file(self, id: FileId) -> edit File {
+  @files.get(id) else panic("a file is kept for as long as a folder names it")
+}
+
+fn SimulatedDisk.surviving_folder(self, edit rng: random.Rng) -> Folder {
+  if @earlier_folders.is_empty() or rng.chance(0.5) { return @folder }
+  @earlier_folders[rng.below(@earlier_folders.size)]
+}
+
+fn File.surviving(self, edit rng: random.Rng) -> List<u8> {
   // Goes back to what was flushed, and sets aside the bytes of each write, the latest first.
   var surviving = grown_copy(@current), written = List<List<u8>>()
   for i in reverse 0..@unflushed.size {
@@ -51,7 +105,6 @@ pub fn SimulatedDisk.cut_power(edit self, seed: Int) -> List<u8> {
     }
   }
 
-  var rng = random.new(seed)
   for change in @unflushed {
     match change {
       :truncate(size, _) => if rng.chance(0.5) { surviving.truncate(size) }
@@ -102,6 +155,7 @@ fn overwrite(edit disk: List<u8>, at: Size, bytes: [u8]) {
 }
 
 const no_power = "the power is off"
+const no_spare = "there's no spare file"
 
 // Counts a call that's about to finish, and returns false if the power doesn't last that long.
 fn SimulatedDisk.finish_call(edit self) -> Bool {
@@ -113,45 +167,116 @@ fn SimulatedDisk.finish_call(edit self) -> Bool {
 }
 
 // A change that the power cut interrupts fails, but may still leave its mark.
-fn SimulatedDisk.finish_change(edit self, take change: Change) -> Bool {
-  @unflushed.push_back(change)
+fn SimulatedDisk.finish_change(edit self, id: FileId, take change: Change) -> Bool {
+  @file(id).unflushed.push_back(change)
+  @finish_call()
+}
+
+fn SimulatedDisk.change_folder(edit self, folder: Folder) -> Bool {
+  @earlier_folders.push_back(replace(edit @folder, folder))
   @finish_call()
 }
 
 internal fn SimulatedDisk.size(edit self) -> Storage.size {
-  if @finish_call() { :ok(@current.size) } else { :failed(no_power) }
+  if @finish_call() { :ok(@file(@folder.log).current.size) } else { :failed(no_power) }
 }
 
 internal fn SimulatedDisk.read(edit self, at: Size, count: Size) -> Storage.read {
   if not @finish_call() { return :failed(no_power) }
-  bytes = @current.slice(at, at + count) else return :failed("a read went past the end")
+  current = @file(@folder.log).current
+  bytes = current.slice(at, at + count) else return :failed("a read went past the end")
   :ok(copy bytes)
 }
 
 internal fn SimulatedDisk.write(edit self, at: Size, bytes: [u8]) -> Storage.write {
+  @write_to(@folder.log, at, bytes)
+}
+
+internal fn SimulatedDisk.write_spare(edit self, at: Size, bytes: [u8]) -> Storage.write_spare {
+  id = @folder.spare else return :failed(no_spare)
+  if @write_to(id, at, bytes) is :failed(reason) { :failed(reason) } else { :done }
+}
+
+fn SimulatedDisk.write_to(edit self, id: FileId, at: Size, bytes: [u8]) -> Storage.write {
   if not @is_on { return :failed(no_power) }
 
   // This catches a second log on the same disk, before it overwrites the first one's records.
-  if at != @current.size { return :failed("a write wasn't at the end") }
-  @current.extend(bytes)
-  if @finish_change(:write(at)) { :done } else { :failed(no_power) }
+  edit current = @file(id).current
+  if at != current.size { return :failed("a write wasn't at the end") }
+  current.extend(bytes)
+  if @finish_change(id, :write(at)) { :done } else { :failed(no_power) }
 }
 
 internal fn SimulatedDisk.truncate(edit self, size: Size) -> Storage.truncate {
   if not @is_on { return :failed(no_power) }
-  removed = @current.split_off(min(size, @current.size))
-  if @finish_change(:truncate(size, removed)) { :done } else { :failed(no_power) }
+  id = @folder.log
+  edit current = @file(id).current
+  removed = current.split_off(min(size, current.size))
+  if @finish_change(id, :truncate(size, removed)) { :done } else { :failed(no_power) }
 }
 
-internal fn SimulatedDisk.change_count(self) -> Int { @flushed_changes + @unflushed.size }
+internal fn SimulatedDisk.create_spare(edit self) -> Storage.create_spare {
+  if not @is_on { return :failed(no_power) }
+  spare = @next_file
+  @next_file += 1
+  @files[spare] = File {}
+  if @change_folder(Folder { ..@folder, spare }) { :done } else { :failed(no_power) }
+}
 
-// Saves the first `changes` changes that the disk was ever given.
-internal fn SimulatedDisk.flush(edit self, changes: Int) -> Storage.flush {
-  if not @finish_call() { return :failed(no_power) }
+internal fn SimulatedDisk.promote_spare(edit self) -> Storage.promote_spare {
+  if not @is_on { return :failed(no_power) }
+  log = @folder.spare else return :failed(no_spare)
+  if @change_folder(Folder { log, spare: none }) { :done } else { :failed(no_power) }
+}
+
+internal fn SimulatedDisk.remove_spare(edit self) -> Storage.remove_spare {
+  if not @is_on { return :failed(no_power) }
+  if @folder.spare is none {
+    return if @finish_call() { :missing } else { :failed(no_power) }
+  }
+
+  if @change_folder(Folder { ..@folder, spare: none }) { :done } else { :failed(no_power) }
+}
+
+// What a flush is to save: the first so many changes that a file or the folder was ever given.
+pub type Changes = file(Size, Int) | folder(Int)
+
+internal fn SimulatedDisk.log_changes(self) -> Changes { @changes_to(@folder.log) }
+
+internal fn SimulatedDisk.spare_changes(self) -> Changes? { @changes_to(try @folder.spare) }
+
+fn SimulatedDisk.changes_to(self, id: FileId) -> Changes {
+  :file(id, @file(id).flushed_changes + @file(id).unflushed.size)
+}
+
+internal fn SimulatedDisk.folder_changes(self) -> Changes {
+  :folder(@flushed_folder_changes + @earlier_folders.size)
+}
+
+// Returns false if the power fails first.
+internal fn SimulatedDisk.flush(edit self, changes: Changes) -> Bool {
+  if not @finish_call() { return false }
+  match changes {
+    :file(id, count) => if edit @files.get(id) is some(file) { file.flush(count) }
+    :folder(count) => @flush_folder(count)
+  }
+
+  true
+}
+
+fn File.flush(edit self, changes: Int) {
   while @flushed_changes < changes and @unflushed.pop_front() is not none { @flushed_changes += 1 }
-
-  :done
 }
+
+fn SimulatedDisk.flush_folder(edit self, changes: Int) {
+  while @flushed_folder_changes < changes and @earlier_folders.pop_front() is not none {
+    @flushed_folder_changes += 1
+  }
+
+  @files.retain((id, _) => @folder.names(id) or @earlier_folders.any(folder => folder.names(id)))
+}
+
+fn Folder.names(self, id: FileId) -> Bool { @log == id or @spare == id }
 
 // Provides Storage from the Platter around it.
 pub data Drive { flush_time: Duration }
@@ -167,9 +292,31 @@ pub Drive is Storage {
 
   // A flush saves nothing until it ends, and then only the changes from before it began.
   fn flush(self) -> Storage.flush uses Platter, tasks {
-    changes = Platter.change_count()
+    changes = Platter.log_changes()
     if sleep_exactly(@flush_time) is not :woke { return :canceled }
-    Platter.flush(changes)
+    if Platter.flush(changes) { :done } else { :failed(no_power) }
+  }
+
+  fn create_spare(self) -> Storage.create_spare uses Platter { Platter.create_spare() }
+
+  fn write_spare(self, at: Size, bytes: [u8]) -> Storage.write_spare uses Platter {
+    Platter.write_spare(at, bytes)
+  }
+
+  fn flush_spare(self) -> Storage.flush_spare uses Platter, tasks {
+    changes = Platter.spare_changes() else return :failed(no_spare)
+    if sleep_exactly(@flush_time) is not :woke { return :canceled }
+    if Platter.flush(changes) { :done } else { :failed(no_power) }
+  }
+
+  fn promote_spare(self) -> Storage.promote_spare uses Platter { Platter.promote_spare() }
+
+  fn remove_spare(self) -> Storage.remove_spare uses Platter { Platter.remove_spare() }
+
+  fn flush_folder(self) -> Storage.flush_folder uses Platter, tasks {
+    changes = Platter.folder_changes()
+    if sleep_exactly(@flush_time) is not :woke { return :canceled }
+    if Platter.flush(changes) { :done } else { :failed(no_power) }
   }
 }
 

@@ -67,8 +67,82 @@ test "the power can fail during a chosen call, and stays off" {
   expect outcomes().has([1, 2, 3]) and outcomes().all(bytes => 3 <= bytes.size <= 4)
 }
 
-// The plain version of the disk, which keeps what was flushed as a second copy. It shares only the
-// tearing of a write with the real one.
+fn file_outcomes() -> List<Files> {
+  List.filled_by(300, seed => Platter.cut_power_to_files(seed))
+}
+
+fn make_spare() {
+  expect Storage.create_spare() is :done
+  expect Storage.write_spare(0, [7, 7]) is :done
+}
+
+test "a spare file replaces the log's at once" {
+  make_spare()
+  expect Storage.size() is :ok(3)
+  expect Storage.promote_spare() is :done
+  expect Storage.write(2, [8]) is :done
+  expect Storage.read(0, 3) == :ok([7, 7, 8])
+
+  expect Storage.remove_spare() is :missing and Storage.promote_spare() is :failed(_)
+  expect Storage.write_spare(0, [1]) is :failed(_) and Storage.flush_spare() is :failed(_)
+}
+
+test "a flushed spare file may vanish until the folder is flushed" {
+  make_spare()
+  expect Storage.flush_spare() is :done and Storage.flush() is :done
+  expect Set.of(file_outcomes().map(files => files.spare)) == Set.of<List<u8>?>([none, [7, 7]])
+}
+
+test "a rename may be undone until the folder is flushed, with all that was written since" {
+  make_spare()
+  expect Storage.flush_spare() is :done and Storage.promote_spare() is :done
+  expect Storage.write(2, [8]) is :done and Storage.flush() is :done
+  seen = file_outcomes()
+  expect seen.all(files => files.log is [1, 2, 3] | [7, 7, 8])
+  expect seen.has(Files { log: [1, 2, 3] }) and seen.has(Files { log: [7, 7, 8] })
+  expect seen.has(Files { log: [1, 2, 3], spare: [7, 7, 8] })
+}
+
+test "flushing the folder saves a rename, but not the file's bytes" {
+  make_spare()
+  expect Storage.flush() is :done
+  expect Storage.promote_spare() is :done and Storage.flush_folder() is :done
+  seen = file_outcomes()
+  expect seen.all(files => files.log.size <= 2 and files.spare is none)
+  expect seen.has(Files { log: [] }) and seen.has(Files { log: [0, 7] })
+}
+
+test "a removal may be undone until the folder is flushed" {
+  start = Files { log: [1], spare: [2, 3] }
+  is_flushed = each(false, true)
+  with Platter = SimulatedDisk.from_files(start), Storage = Drive { flush_time: 1s } {
+    expect Storage.remove_spare() is :done
+    if is_flushed { expect Storage.flush_folder() is :done }
+    expect file_outcomes().has(Files { log: [1] }) and file_outcomes().has(start) != is_flushed
+  }
+}
+
+test "a flush of the folder doesn't cover a rename that's made while it runs" {
+  make_spare()
+  _ = tasks.all(
+    () => Storage.flush_folder(),
+    () => {
+      _ = tasks.sleep(500ms)
+      Storage.promote_spare()
+    },
+  )
+
+  expect outcomes().has([1, 2, 3])
+}
+
+test "a file is freed once no cut can bring it back" {
+  var disk = SimulatedDisk.new([1])
+  expect disk.create_spare() is :done and disk.promote_spare() is :done and disk.files.size == 2
+  expect disk.flush(disk.folder_changes()) and disk.files.size == 1
+}
+
+// The plain version of the log's file, which keeps what was flushed as a second copy. It shares
+// only the tearing of a write with the real one.
 type PlainChange = write(Size, List<u8>) | truncate(Size)
 
 type PlainDisk { flushed: List<u8>, unflushed: List<PlainChange> = [] }
@@ -115,7 +189,8 @@ test "the disk agrees with the plain version" (start: List<u8>, steps: List<Disk
         plain.unflushed.push(:truncate(size))
       }
       :flush(late) => {
-        expect disk.flush(disk.change_count() - late) is :done
+        :file(id, changes) = disk.log_changes() else panic("the log is a file")
+        expect disk.flush(:file(id, changes - late))
         saved = max(plain.unflushed.size - late, 0)
         plain.flushed = plain.after(saved)
         plain.unflushed.remove_range(0, saved)

@@ -2,10 +2,15 @@
 
 pub module
 
-// One file's worth of bytes. Reads and `size` see every write and truncation at once, but a power
-// cut may lose or garble any of those until a flush has finished. The log makes one call at a time,
-// from any of its callers' threads. A failure holds its reason.
+// A folder with the log's file in it, and during a checkpoint, a spare file that will replace that.
+// Every call sees the changes before it at once, but a power cut may lose or garble any of those
+// until they've been flushed. A failure holds its reason.
+//
+// Calls come from any of the log's callers' threads. It makes one at a time, except that a
+// checkpoint may call `size` and `read` while an append uses the disk. Those reads are only of
+// bytes that have been flushed.
 pub port Storage {
+  // These five are about the log's file.
   size() within forever -> ok(Size) | failed(Text)
 
   // Returns exactly `count` bytes. The log never reads past the end.
@@ -17,7 +22,24 @@ pub port Storage {
 
   truncate(size: Size) keeps within forever -> done | failed(Text)
 
-  // `:done` promises that every change made before the call will survive a power cut, including any
-  // that an earlier flush failed to save.
+  // `:done` promises that every change made to the file before the call will survive a power cut,
+  // including any that an earlier flush failed to save.
   flush() keeps within forever -> done | failed(Text)
+
+  // Makes an empty spare file, in place of any that's there.
+  create_spare() keeps within forever -> done | failed(Text)
+
+  // These are `write` and `flush` for the spare file.
+  write_spare(at: Size, bytes: [u8]) keeps within forever -> done | failed(Text)
+  flush_spare() keeps within forever -> done | failed(Text)
+
+  // Renames the spare file over the log's, so that it's the log's file from now on. A power cut may
+  // undo that, but has to leave one file or the other under the log's name.
+  promote_spare() keeps within forever -> done | failed(Text)
+
+  remove_spare() keeps within forever -> done | missing | failed(Text)
+
+  // `:done` promises that no power cut will undo any creation, renaming or removal from before the
+  // call, even by an earlier run of the program. It needn't save the files' bytes.
+  flush_folder() keeps within forever -> done | failed(Text)
 }

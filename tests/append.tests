@@ -191,6 +191,7 @@ type BuggyDriver {}
 
 BuggyDriver is Storage {
   forward size, read, truncate, flush
+  forward create_spare, write_spare, flush_spare, promote_spare, remove_spare, flush_folder
 
   fn write(self, _at: Size, _bytes: [u8]) -> Storage.write {
     _ = tasks.sleep(1s)

@@ -5,7 +5,7 @@ import lanelog { Wal }
 import ../plain { image_of }
 import ../storage { Storage }
 
-shared type PlainFile { bytes: List<u8> = [] }
+shared type PlainFile { bytes: List<u8> = [], spare: List<u8>? = none }
 
 PlainFile is Storage {
   fn size(self) -> Storage.size { :ok(@bytes.size) }
@@ -13,8 +13,7 @@ PlainFile is Storage {
   fn read(self, at: Size, count: Size) -> Storage.read { :ok(copy @bytes[at..at + count]) }
 
   fn write(edit self, at: Size, bytes: [u8]) -> Storage.write {
-    @bytes.grow_to(at + bytes.size, 0)
-    @bytes[at..at + bytes.size].copy_from(bytes)
+    write_at(edit @bytes, at, bytes)
     :done
   }
 
@@ -24,6 +23,35 @@ PlainFile is Storage {
   }
 
   fn flush(self) -> Storage.flush { :done }
+
+  fn create_spare(edit self) -> Storage.create_spare {
+    @spare = List<u8>()
+    :done
+  }
+
+  fn write_spare(edit self, at: Size, bytes: [u8]) -> Storage.write_spare {
+    edit spare = @spare else return :failed("no spare")
+    write_at(edit spare, at, bytes)
+    :done
+  }
+
+  fn flush_spare(self) -> Storage.flush_spare { :done }
+
+  fn promote_spare(edit self) -> Storage.promote_spare {
+    @bytes = @spare.take() else return :failed("no spare")
+    :done
+  }
+
+  fn remove_spare(edit self) -> Storage.remove_spare {
+    if @spare.take() is none { :missing } else { :done }
+  }
+
+  fn flush_folder(self) -> Storage.flush_folder { :done }
+}
+
+fn write_at(edit file: List<u8>, at: Size, bytes: [u8]) {
+  file.grow_to(at + bytes.size, 0)
+  file[at..at + bytes.size].copy_from(bytes)
 }
 
 with Storage = PlainFile {}
