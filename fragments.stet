@@ -107,13 +107,13 @@ pub fn seal(take laid_out: List<u8>, log_size: Size, previous: u64) -> Sealed {
   Sealed { bytes, checksum }
 }
 
-// Reads a log from its start, a block at a time.
+// Reads a log's records, a block at a time.
 pub type Reader {
-  // The end of the last whole record, and how many records there were up to there.
-  pub readonly tail: Tail = Tail {},
+  // The end of the last whole record, and how many records it has read up to there.
+  pub readonly tail: Tail,
   pub readonly records: Size = 0,
   // The end of the last good fragment, and the payloads that lie between `tail` and there.
-  position: Tail = Tail {},
+  position: Tail,
   unfinished: List<u8> = [],
   // Every record that has been handed to a `visit`.
   pub readonly visited: ProofOnly<List<List<u8>>> = proof_only([]),
@@ -139,46 +139,51 @@ spec fn Reader.has_read(self, start: format.Scan, bytes: [u8], is_good: Bool) ->
     and if is_good { @scan() == end }
 }
 
-pub fn Reader.new() -> Reader {
-  claim result.scan() == format.Scan {}
+// Returns a reader for the records that come after `start`, which may be in the middle of a block.
+pub fn Reader.new(start: Tail = Tail {}) -> Reader {
+  claim result.scan() == format.Found { size: start.size, checksum: start.checksum }.at_end()
 
-  Reader {}
+  Reader { tail: start, position: start }
 }
 
-// Calls `visit` with each record that ends in these bytes. They have to be the next whole blocks of
-// the log, or else all the rest of it. Returns false if it met something bad, which ends the log.
-pub fn Reader.read<E>(edit self, blocks: [u8], visit: fn([u8]) fails E) -> Bool fails E {
-  proved require @scan().at % block_size == 0
+// How many bytes of its block come after those that have been read.
+fn Reader.room(self) -> Int { block_size - @position.size % block_size }
 
+// Calls `visit` with each record that ends in these bytes. They have to be the log's next, and run
+// to the end of a block or of the log. Returns false if it met something bad, which ends the log.
+pub fn Reader.read<E>(edit self, blocks: [u8], visit: fn([u8]) fails E) -> Bool fails E {
   spec start = (old self).scan()
   claim if succeeds { @has_read(start, blocks, result) }
 
-  for at in 0..blocks.size by block_size {
-    invariant @has_read(start, blocks[..at], true)
+  var at = 0
+  while at < blocks.size {
+    invariant 0 <= at <= blocks.size and @has_read(start, blocks[..at], true)
+    invariant at == 0 or at == blocks.size or (start.at + at) % block_size == 0
 
-    block = blocks[at..min(at + block_size, blocks.size)]
+    block = blocks[at..min(at + @room(), blocks.size)]
     proof reads_in_parts(start, blocks[..at], block)
     proof reads_in_parts(start, blocks[..at + block.size], blocks[at + block.size..])
     if not @read_block(block, visit) { return false }
+    at += block.size
   }
 
   true
 }
 
 fn Reader.read_block<E>(edit self, block: [u8], visit: fn([u8]) fails E) -> Bool fails E {
-  require block.size <= block_size
-  proved require @scan().at % block_size == 0
+  require block.size <= @room()
 
   spec start = (old self).scan()
   claim if succeeds { @has_read(start, block, result) }
 
+  room = @room()
   var at = 0
   while at < block.size {
     invariant 0 <= at <= block.size and @position.size == start.at + at
     invariant @scan().over(block[at..]) == start.over(block)
 
     rest = block[at..]
-    if block_size - at <= header_size {
+    if room - at <= header_size {
       proof reads_padding(@scan(), rest)
       @position.size += rest.size
       return rest.all(byte => byte == 0)

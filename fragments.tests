@@ -85,6 +85,19 @@ test "a record is read back wherever in a block it starts" {
   }
 }
 
+test "a reader can start after any record, and at the same place in any other block" {
+  for first in 0..=501 {
+    records = records_of([first, 600, 0, 1])
+    (_, start) = read_all(written(records[..1]))
+    rest = copy written(records)[start.size..]
+    for size in [start.size, start.size + 3 * block_size] {
+      var reader = Reader.new(Tail { ..start, size }), found = List<List<u8>>()
+      expect reader.read(rest, record => found.push(record))
+      expect found == records[1..] and reader.tail.size == size + rest.size
+    }
+  }
+}
+
 test "a log that's cut short at any byte gives its whole records" {
   records = records_of(sample_sizes)
   image = image_of(records)
