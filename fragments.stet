@@ -222,6 +222,11 @@ fn hand_over<E>(record: [u8], visit: fn([u8]) fails E, edit visited: ProofOnly<L
   visited = proof_only(visited + [record])
 }
 
+// Whether these bytes begin with a good first fragment.
+pub fn begins_log(bytes: [u8]) -> Bool {
+  parse_fragment(bytes.first_items(block_size), 0) is not none
+}
+
 type Fragment { checksum: u64, is_last: Bool, payload: [u8] }
 
 // Returns the fragment that the bytes start with, unless it's cut short, it's damaged or it wasn't

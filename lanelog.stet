@@ -7,7 +7,8 @@ part proofs/queue_steps
 import tasks
 import ./commit_queue { CommitQueue }
 import ./format
-import ./fragments
+import ./fragments { Tail }
+import ./head
 import ./proofs/scanning { reads_in_parts }
 import ./storage { Storage }
 
@@ -25,7 +26,20 @@ Error is Shown {
   }
 }
 
-// The log that `append` adds to. Provide it with what `open` returns, around all of the threads.
+// The ways to fail that only come with checkpoints, so `append` has none of them.
+pub type CheckpointError = has_checkpoint | damaged_summary
+
+CheckpointError is Shown {
+  fn text(self) -> Text {
+    match self {
+      :has_checkpoint => "the log has a checkpoint, so it has to be opened with `recover`"
+      :damaged_summary => "the log's summary is damaged"
+    }
+  }
+}
+
+// The log that `append` adds to. Provide it with what `open` or `recover` returns, around all of
+// the threads.
 pub locked port Wal = Log
 
 // It's unique because two copies would write over each other's records.
@@ -33,7 +47,9 @@ pub unique port type Log {
   queue: CommitQueue,
   waits: Waits,
   pub readonly recovery: Recovery,
-  // The records that `open` handed to `replay`, in order.
+  // How many records the recovered summary stood for, or 0 if there was none.
+  pub readonly summarized: Size,
+  // The records that the recovery handed to `replay`, in order.
   replayed: ProofOnly<List<List<u8>>>,
 }
   // Whatever methods are added, only the end of a batch makes a record safe.
@@ -55,7 +71,7 @@ fn Waits.wake_lanes(self) { @batch_ended.wake_all() }
 
 fn is_lane_canceled() -> Bool { tasks.is_canceled() }
 
-// What `open` found: how many records, and how many bytes after them that it cut off.
+// What a recovery found: how many records it replayed, and how many bytes after them it cut off.
 pub data Recovery { records: Size, dropped_bytes: Size }
 
 // Whether everything that the disk has said so far agrees with its holding these bytes.
@@ -84,15 +100,34 @@ spec fn disk_ends_elsewhere() -> Bool {
   last Wal.take_batch returned batch and last Storage.size() returned :ok(size) and size != batch.at
 }
 
-// Recovers the log that's on the disk, which may be empty. It calls `replay` with each record in
-// order, stops at the first bad or unfinished one, and truncates the disk there.
+// Recovers a log that has no checkpoint, as `recover` does. If it has one, this fails and changes
+// nothing, since `replay` would miss the records that it covers.
+pub fn open<E>(replay: fn([u8]) fails E, gather_time: Duration = 500us) -> Log
+    fails Error | CheckpointError | E uses storage.Storage, tasks {
+  var no_state = ()
+  recover(
+    edit no_state,
+    (_, _, _) => fail CheckpointError.has_checkpoint,
+    (_, record) => replay(record),
+    gather_time,
+  )
+}
+
+// Recovers the log that's on the disk, which may be empty. If it has a checkpoint, this calls
+// `restore` with the summary, and the count of records that it stands for. Then it calls `replay`
+// with each later record in order, stops at the first bad or unfinished one, and truncates the disk
+// there. Both are passed `state`, since two closures can't share a variable that they change.
 //
 // If this fails, no record has been lost, but `replay` may have seen only the first few.
 //
 // `gather_time` is the longest that a flush is put off for the callers who were waiting at the end
 // of the last one, so that they can share this one too. Keep it shorter than a flush.
-pub fn open<E>(replay: fn([u8]) fails E, gather_time: Duration = 500us) -> Log fails Error | E
-    uses storage.Storage, tasks {
+pub fn recover<State: Any, E>(
+  edit state: State,
+  restore: fn(edit State, [u8], Size) fails E,
+  replay: fn(edit State, [u8]) fails E,
+  gather_time: Duration = 500us,
+) -> Log fails Error | CheckpointError | E uses storage.Storage, tasks {
   // It replays just the records that the format finds on the disk, and carries on after them.
   claim every disk: List<u8> {
     found = format.recovered(disk)
@@ -152,8 +187,18 @@ pub fn open<E>(replay: fn([u8]) fails E, gather_time: Duration = 500us) -> Log f
   flush()
 
   size = disk_size()
-  var reader = fragments.Reader.new()
-  for at in 0..size by read_size {
+  var summarized: Size = 0, start = Tail {}
+  if read_checkpoint(size) is some(found) {
+    // Nor may its checkpoint's rename have been. If a cut undid that, it would take every record
+    // that's appended from now on with it.
+    flush_folder()
+    restore(edit state, found.summary, found.count)
+    summarized = found.count
+    start = found.start
+  }
+
+  var reader = fragments.Reader.new(start), at = start.size
+  while at < size {
     invariant reader.scan().at == at
     invariant every disk: List<u8> {
       if disk_holds(disk) {
@@ -161,7 +206,7 @@ pub fn open<E>(replay: fn([u8]) fails E, gather_time: Duration = 500us) -> Log f
       }
     }
 
-    blocks = read(at, min(read_size, size - at))
+    blocks = read_blocks(at, size)
     prove every disk: List<u8> {
       if disk_holds(disk) {
         next = reader.scan().over(blocks)
@@ -174,7 +219,8 @@ pub fn open<E>(replay: fn([u8]) fails E, gather_time: Duration = 500us) -> Log f
       }
     }
 
-    if not reader.read(blocks, replay) { break }
+    if not reader.read(blocks, record => replay(edit state, record)) { break }
+    at += blocks.size
   }
 
   // Unless the truncation is flushed first, the next cut could mix the old tail with new records.
@@ -183,18 +229,41 @@ pub fn open<E>(replay: fn([u8]) fails E, gather_time: Duration = 500us) -> Log f
     flush()
   }
 
+  // An interrupted checkpoint may have left this.
+  if remove_spare() { flush_folder() }
+
   recovery = Recovery { records: reader.records, dropped_bytes: size - reader.tail.size }
   Log {
-    queue: CommitQueue.new(reader.records, reader.tail),
+    queue: CommitQueue.new(summarized + reader.records, reader.tail),
     waits: Waits { gather_time, batch_ended: tasks.Notify.new() },
     recovery,
+    summarized,
     replayed: reader.visited,
   }
 }
 
+// A summary of the first `count` records, and where the later ones start.
+type Checkpoint { summary: List<u8>, count: Size, start: Tail }
+
+// Returns the checkpoint of the log that's in the disk's first `size` bytes, if it has one.
+fn read_checkpoint(size: Size) -> Checkpoint? fails Error | CheckpointError {
+  first = read(0, min(head.header_size, size))
+  if not head.is_marked(first) { return none }
+
+  header = head.parse_header(first, size) else fail CheckpointError.damaged_summary
+  body = read(head.header_size, header.start.size - head.header_size)
+  summary = header.summary_in(body) else fail CheckpointError.damaged_summary
+  Checkpoint { summary, count: header.count, start: header.start }
+}
+
+// Returns the next bytes for a Reader, which run to the end of a block, or else to `end`.
+fn read_blocks(at: Size, end: Size) -> List<u8> fails Error {
+  read(at, min(read_size - at % fragments.block_size, end - at))
+}
+
 // Adds a record of any size to the log, and waits until it's safe from a power cut. Returns its
-// number, which is how many records a recovery will replay before it. The Storage around the call
-// has to be the one that the log was opened on.
+// number, which is how many records were ever logged before it. The Storage around the call has to
+// be the one that the log was opened on.
 //
 // If this fails, the record may or may not come back. Once it has failed with `:disk_failed` it
 // always will, until the log is opened again.
@@ -454,6 +523,24 @@ fn truncate(size: Size) fails Error {
 
 fn flush() fails Error {
   match Storage.flush() {
+    :done => {}
+    :failed(reason) => fail :disk_failed(reason)
+    :timed_out | :canceled | :malformed => fail unanswered()
+  }
+}
+
+// Returns whether there was one.
+fn remove_spare() -> Bool fails Error {
+  match Storage.remove_spare() {
+    :done => true
+    :missing => false
+    :failed(reason) => fail :disk_failed(reason)
+    :timed_out | :canceled | :malformed => fail unanswered()
+  }
+}
+
+fn flush_folder() fails Error {
+  match Storage.flush_folder() {
     :done => {}
     :failed(reason) => fail :disk_failed(reason)
     :timed_out | :canceled | :malformed => fail unanswered()

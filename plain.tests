@@ -1,8 +1,9 @@
 // A slow and obvious version of the format, for tests to compare the real one with. It shares no
-// code with fragments.stet, not even the checksum.
+// code with fragments.stet or head.stet, not even the checksum.
 
-// The bytes of a log, and for each record, the size of the log once that record was in it.
-pub data Image { bytes: List<u8>, ends: List<Int> }
+// The bytes of a log, its last checksum, and for each record, the size of the log once that record
+// was in it.
+pub data Image { bytes: List<u8>, checksum: u64, ends: List<Int> }
 
 pub fn image_of(records: [List<u8>]) -> Image {
   var bytes = List<u8>(), ends = List<Int>(), checksum = u64(0)
@@ -25,7 +26,26 @@ pub fn image_of(records: [List<u8>]) -> Image {
     ends.push(bytes.size)
   }
 
-  Image { bytes, ends }
+  Image { bytes, checksum, ends }
+}
+
+// The bytes of a log of these records, once a checkpoint has put a summary in place of the first
+// `count`.
+pub fn checkpointed(records: [List<u8>], count: Size, summary: [u8]) -> List<u8> {
+  whole = image_of(records)
+  covered = whole.size_with(count)
+  var body = copy summary
+  while (4155 + body.size) % 512 != covered % 512 { body.push(0) }
+
+  mark = concat([[0x89], "lanelog", [0xc7, 0x9e, 3]])
+  var header = concat([mark, List.filled(4085, u8(0)), mark])
+  header.put_le64(u64(count))
+  header.put_le64(u64(4155 + body.size))
+  header.put_le64(image_of(records[..count]).checksum)
+  header.put_le64(u64(summary.size))
+  header.put_le64(crc64_by_bits(0, body))
+  header.put_le64(crc64_by_bits(0, header))
+  concat([header, body, whole.bytes[covered..]])
 }
 
 fn crc64_by_bits(earlier: u64, bytes: [u8]) -> u64 {

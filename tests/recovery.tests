@@ -69,6 +69,9 @@ test "records that were never flushed are safe once they've been replayed" {
 test "a read that fails or comes up short isn't taken for the end of the log" {
   image = image_of(records_of([3, 700]))
   put_on_disk(image.bytes)
+
+  // The first read only looks for a checkpoint.
+  if each(false, true) { Storage.read.answer_next(:ok(image.bytes)) }
   Storage.read.answer_next(each(:failed("loose cable"), :ok(copy image.bytes[..20]), :malformed))
   expect recover() fails :disk_failed(_)
   expect Storage.truncate never called
@@ -88,8 +91,9 @@ test "a power cut at any point in a recovery loses nothing" (seed: Int) {
   image = image_of(records)
   put_on_disk(image.bytes[..image.bytes.size - 1])
 
-  // It flushes, asks for the size, reads, truncates and flushes again.
-  Platter.cut_power_after(each(0..5))
+  // It flushes, asks for the size, reads twice, truncates, flushes again and looks for a spare
+  // file.
+  Platter.cut_power_after(each(0..7))
   expect recover() fails :disk_failed(_)
 
   surviving = Platter.cut_power(seed)
