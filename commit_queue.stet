@@ -8,6 +8,10 @@
 // just too late for the other's flush. So the queue remembers how many callers were waiting when
 // the last batch ended, and gives that many a moment to gather. The first of them keeps the time,
 // but the last one leads, since it's awake already. The timekeeper only leads if time runs out.
+//
+// A checkpoint pauses the queue to get the disk to itself. Records are still added, but no batch
+// starts. When it's done, it leads the batch that has built up, since otherwise a string of
+// checkpoints could each pause the queue before any caller had woken.
 
 import ./format
 import ./fragments { Sealed, Tail }
@@ -20,16 +24,19 @@ pub type Phase = idle | gathering | led | stopped(Text)
 
 // The records numbered below `safe` have been flushed. Those from there up to `taken` are in the
 // leader's batch, and the bytes of the rest, up to `added`, are in `waiting`, without their
-// checksums. Those bytes go at `next_write_at`, and `checksum` is the last one that was flushed.
+// checksums. Those bytes go at `next_write_at`. The safe records end at `safe_size`, and `checksum`
+// is their last.
 pub type CommitQueue {
   pub readonly safe: Size,
   pub readonly taken: Size,
   pub readonly added: Size,
   pub readonly phase: Phase = :idle,
+  pub readonly is_paused: Bool = false,
   pub readonly flushes: Size = 0,
   expected: Size = 0,
   waiting: List<u8> = [],
   pub readonly next_write_at: Size,
+  pub readonly safe_size: Size,
   pub readonly checksum: u64,
   // The records whose bytes are in `waiting`.
   pub readonly queued: ProofOnly<List<List<u8>>> = proof_only([]),
@@ -37,7 +44,7 @@ pub type CommitQueue {
   pub readonly in_charge: ProofOnly<Size?> = proof_only(none),
 }
   claim @safe <= @taken <= @added
-  claim if @phase is :idle | :gathering { @safe == @taken }
+  claim if @phase is :idle | :gathering { @safe == @taken and @safe_size == @next_write_at }
 
   // The next batch has every record that's been added since the last one, and nothing else.
   claim @queued.size == @added - @taken and @waiting == blank(@next_write_at, @queued)
@@ -46,7 +53,7 @@ pub type CommitQueue {
   // Whoever is in charge is still waiting for its own record, so its batch will hold that.
   claim if @phase is :gathering | :led { @in_charge is not none }
   claim if @in_charge is some(number) { @safe <= number < @added }
-  claim every method except [next_step, finish_batch] { @in_charge == old @in_charge }
+  claim every method except [next_step, resume, finish_batch] { @in_charge == old @in_charge }
 
   // Only the end of a flush makes a record safe, and nothing does once the log has stopped.
   claim every method except [finish_batch] { @safe == old @safe }
@@ -77,9 +84,16 @@ pub type CommitQueue {
   claim every method except [finish_batch] { @checksum == old @checksum }
 
   // No bytes are dropped from the queue, and no gap is left on the disk.
-  claim every method except [take_batch] {
-    (old @waiting).is_prefix_of(@waiting) and @next_write_at == old @next_write_at
+  claim every method except [take_batch] { (old @waiting).is_prefix_of(@waiting) }
+  claim every method except [take_batch, resume] { @next_write_at == old @next_write_at }
+  claim every method except [finish_batch, resume] { @safe_size == old @safe_size }
+
+  // No leader starts during a pause, which lasts until its checkpoint ends it.
+  claim every method except [resume] {
+    if old @is_paused and @phase is :led { old @phase is :led }
   }
+
+  claim every method except [pause, unpause, resume] { @is_paused == old @is_paused }
 
 // What a caller that has added a record should do next.
 pub type Step = acknowledge | keep_time | lead | give_up(Text)
@@ -108,13 +122,14 @@ internal fn Batch.seal(take self) -> Sealed {
 // Returns the queue for a log that has this many records, all flushed, and ends at `tail`.
 pub fn CommitQueue.new(records: Size, tail: Tail) -> CommitQueue {
   claim result.safe == records and result.added == records and result.next_write_at == tail.size
-  claim result.checksum == tail.checksum and result.phase is :idle
+  claim result.checksum == tail.checksum and result.phase is :idle and not result.is_paused
 
   CommitQueue {
     safe: records,
     taken: records,
     added: records,
     next_write_at: tail.size,
+    safe_size: tail.size,
     checksum: tail.checksum,
   }
 }
@@ -140,7 +155,8 @@ pub fn CommitQueue.next_step(edit self, number: Size) -> Step? {
   claim (result == :acknowledge) == (number < @safe)
   claim @in_charge == if result is some(:lead | :keep_time) { number } else { old @in_charge }
 
-  // There's one leader at a time, and nobody waits unless there's a leader or a timekeeper.
+  // There's one leader at a time, and nobody waits unless there's a leader, a timekeeper or a
+  // pause.
   claim match result {
     some(:lead) => old @phase is :idle | :gathering and @phase is :led
     some(:keep_time) => old @phase is :idle and @phase is :gathering
@@ -148,16 +164,17 @@ pub fn CommitQueue.next_step(edit self, number: Size) -> Step? {
   }
 
   // A batch gets a leader as soon as the expected callers are there, and not before.
-  claim if number >= @safe and old @phase is :idle | :gathering {
+  claim if number >= @safe and old @phase is :idle | :gathering and not @is_paused {
     (result == :lead) == (@added - @safe >= @expected)
   }
 
-  claim if result is none { @phase is :gathering | :led }
+  claim if result is none { @phase is :gathering | :led or @is_paused }
   claim if result is some(:give_up(_)) { @phase is :stopped(_) }
 
   if number < @safe { return :acknowledge }
   match @phase {
     :stopped(reason) => :give_up(reason)
+    :idle | :gathering if @is_paused => none
     :idle | :gathering if @added - @taken >= @expected => {
       @phase = :led
       @in_charge = proof_only(number)
@@ -224,10 +241,53 @@ pub fn CommitQueue.finish_batch(edit self, checksum: u64) {
   if @phase is not :led { return }
   @expected = @added - @safe
   @safe = @taken
+  @safe_size = @next_write_at
   @checksum = checksum
   @flushes += 1
   @phase = :idle
   @in_charge = proof_only(none)
+}
+
+// Where the safe records end.
+pub fn CommitQueue.safe_tail(self) -> Tail { Tail { size: @safe_size, checksum: @checksum } }
+
+// Lets no new leader start. Once the phase isn't `:led`, the caller has the disk to itself.
+pub fn CommitQueue.pause(edit self) {
+  claim @is_paused and @phase == old @phase
+
+  @is_paused = true
+}
+
+// Ends a pause in which the disk wasn't changed. The caller has to wake those who waited.
+pub fn CommitQueue.unpause(edit self) {
+  claim not @is_paused and @phase == old @phase
+
+  @is_paused = false
+}
+
+// Ends a pause in which the safe records were moved, so that they now end at `size`. Returns true
+// if records are waiting, and then the caller has to lead their batch.
+pub fn CommitQueue.resume(edit self, size: Size) -> Bool {
+  require @is_paused and @phase is not :led
+
+  // The waiting records have been laid out for this place in a block.
+  require size % fragments.block_size == @next_write_at % fragments.block_size
+
+  claim @next_write_at == size and @safe_size == size and not @is_paused
+  claim result == (old @phase is not :stopped(_) and @added > @safe)
+  claim if result {
+    @phase is :led and @in_charge == @safe
+  } else {
+    @phase == old @phase and @in_charge == old @in_charge
+  }
+
+  @is_paused = false
+  @safe_size = size
+  @next_write_at = size
+  if @phase is :stopped(_) or @added == @safe { return false }
+  @phase = :led
+  @in_charge = proof_only(@safe)
+  true
 }
 
 // Stops the log for good. After a write or a flush has failed, nobody knows what the disk holds,

@@ -57,3 +57,43 @@ test "a stop refuses what wasn't flushed, but not what was" {
   queue.finish_batch(checksum: 0)
   expect queue.next_step(4) == :acknowledge and queue.next_step(5) == :give_up("first")
 }
+
+test "a pause lets the leader finish, and then leads the records that waited, in their new place" {
+  image = image_of([[1], [2], [3]])
+  var queue = CommitQueue.new(0, Tail {})
+  expect queue.add([1]) == 0 and queue.next_step(0) == :lead
+  queue.pause()
+  (_, first) = queue.take_sealed()
+  expect queue.safe_tail() == Tail {} and queue.add([2]) == 1
+  queue.finish_batch(first.checksum)
+  expect queue.safe_tail() == Tail { size: 12, checksum: first.checksum }
+
+  expect queue.next_step(0) == :acknowledge and queue.next_step(1) is none
+  expect queue.add([3]) == 2 and queue.next_step(2) is none
+  expect queue.resume(1024 + 12) and queue.next_step(1) is none
+  (at, second) = queue.take_sealed()
+  expect at == 1024 + 12 and second.bytes == image.bytes[12..]
+}
+
+test "a pause has nothing to lead if no record waited, or the log has stopped" {
+  var queue = CommitQueue.new(0, Tail {})
+  queue.pause()
+  expect not queue.resume(512) and queue.add([1]) == 0
+  queue.pause()
+  queue.stop("worn out")
+  expect queue.next_step(0) == :give_up("worn out") and not queue.resume(1024)
+}
+
+test "a gathering whose time ran out during a pause gets a leader as soon as that's called off" {
+  var queue = CommitQueue.new(0, Tail {})
+  expect queue.add([0]) == 0 and queue.add([1]) == 1 and queue.next_step(0) == :lead
+  _ = queue.take_batch()
+  queue.finish_batch(checksum: 0)
+
+  expect queue.add([2]) == 2 and queue.next_step(2) == :keep_time
+  queue.pause()
+  queue.end_gathering(2)
+  expect queue.next_step(2) is none
+  queue.unpause()
+  expect queue.next_step(2) == :lead
+}
