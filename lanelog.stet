@@ -2,12 +2,12 @@
 
 pub module
 
-part proofs/queue_steps
+part checkpoints, proofs/queue_steps
 
 import tasks
 import ./commit_queue { CommitQueue }
 import ./format
-import ./fragments { Tail }
+import ./fragments
 import ./head
 import ./proofs/scanning { reads_in_parts }
 import ./storage { Storage }
@@ -27,11 +27,12 @@ Error is Shown {
 }
 
 // The ways to fail that only come with checkpoints, so `append` has none of them.
-pub type CheckpointError = has_checkpoint | damaged_summary
+pub type CheckpointError = busy | has_checkpoint | damaged_summary
 
 CheckpointError is Shown {
   fn text(self) -> Text {
     match self {
+      :busy => "another checkpoint is under way"
       :has_checkpoint => "the log has a checkpoint, so it has to be opened with `recover`"
       :damaged_summary => "the log's summary is damaged"
     }
@@ -46,6 +47,7 @@ pub locked port Wal = Log
 pub unique port type Log {
   queue: CommitQueue,
   waits: Waits,
+  is_checkpointing: Bool = false,
   pub readonly recovery: Recovery,
   // How many records the recovered summary stood for, or 0 if there was none.
   pub readonly summarized: Size,
@@ -122,7 +124,7 @@ pub fn open<E>(replay: fn([u8]) fails E, gather_time: Duration = 500us) -> Log
 //
 // `gather_time` is the longest that a flush is put off for the callers who were waiting at the end
 // of the last one, so that they can share this one too. Keep it shorter than a flush.
-pub fn recover<State: Any, E>(
+pub fn recover<State, E>(
   edit state: State,
   restore: fn(edit State, [u8], Size) fails E,
   replay: fn(edit State, [u8]) fails E,
@@ -360,7 +362,7 @@ pub fn append(record: [u8]) -> Size fails Error uses Wal, storage.Storage, tasks
   }
 }
 
-// Returns how many flushes `append` has finished since the log was opened.
+// Returns how many batches of records have been flushed since the log was opened.
 pub fn Log.flushes(self) -> Size { @queue.flushes }
 
 // If a panic or a limit stops the timekeeper, this has one of the others lead.
@@ -403,6 +405,8 @@ fn lead(waits: Waits) fails Error {
   leadership.cancel_cleanup()
 }
 
+const ends_elsewhere = "it doesn't end where the log does"
+
 fn commit_batch() fails Error {
   batch = Wal.take_batch()
   at = batch.at
@@ -410,7 +414,7 @@ fn commit_batch() fails Error {
 
   // Something else has changed the disk, or it's another log's. A write would destroy records, or
   // leave a gap that no recovery gets past.
-  if disk_size() != at { fail :disk_failed("it doesn't end where the log does") }
+  if disk_size() != at { fail :disk_failed(ends_elsewhere) }
 
   write(at, sealed.bytes)
   flush()
@@ -425,6 +429,7 @@ fn commit_batch() fails Error {
 
 pub type Batch = commit_queue.Batch
 pub type Step = commit_queue.Step
+pub type Tail = fragments.Tail
 
 internal fn Log.add(edit self, record: [u8]) -> (Size, Waits) fails Error {
   claim if old @queue.phase is :stopped(_) {
@@ -523,6 +528,38 @@ fn truncate(size: Size) fails Error {
 
 fn flush() fails Error {
   match Storage.flush() {
+    :done => {}
+    :failed(reason) => fail :disk_failed(reason)
+    :timed_out | :canceled | :malformed => fail unanswered()
+  }
+}
+
+fn create_spare() fails Error {
+  match Storage.create_spare() {
+    :done => {}
+    :failed(reason) => fail :disk_failed(reason)
+    :timed_out | :canceled | :malformed => fail unanswered()
+  }
+}
+
+fn write_spare(at: Size, bytes: [u8]) fails Error {
+  match Storage.write_spare(at, bytes) {
+    :done => {}
+    :failed(reason) => fail :disk_failed(reason)
+    :timed_out | :canceled | :malformed => fail unanswered()
+  }
+}
+
+fn flush_spare() fails Error {
+  match Storage.flush_spare() {
+    :done => {}
+    :failed(reason) => fail :disk_failed(reason)
+    :timed_out | :canceled | :malformed => fail unanswered()
+  }
+}
+
+fn promote_spare() fails Error {
+  match Storage.promote_spare() {
     :done => {}
     :failed(reason) => fail :disk_failed(reason)
     :timed_out | :canceled | :malformed => fail unanswered()

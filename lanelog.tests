@@ -24,6 +24,7 @@ type StoppedLane {}
 
 StoppedLane is Wal {
   forward add, flushes, abandon_gathering, stop
+  forward begin_checkpoint, pause, has_leader, paused_tail, resume, end_checkpoint
 
   fn is_gathering(self, number: Size) -> Bool {
     count_step()

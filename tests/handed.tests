@@ -19,3 +19,27 @@ pub fn recover() -> (lanelog.Log, Handed) {
   expect log.summarized == handed.count and log.recovery.records == handed.records.size
   (log, handed)
 }
+
+pub fn open() -> lanelog.Log { recover().0 }
+
+// Takes a checkpoint that answers with `summary`. Returns its count, and what it was handed.
+pub fn checkpoint(summary: [u8]) -> (Size, Handed) {
+  var seen = Handed {}
+  count = checkpoint_by(handed => {
+    seen = handed
+    copy summary
+  })
+
+  (count, seen)
+}
+
+pub fn checkpoint_by<E>(summarize: fn(Handed) -> List<u8> fails E) -> Size {
+  lanelog.checkpoint(Handed {}, Handed.restore, Handed.replay, summarize)
+}
+
+pub fn rolls(texts: [Str]) -> List<List<u8>> { texts.map(text => copy text.bytes) }
+
+// What a log hands over if it has this checkpoint, and then these records.
+pub fn summary_and(summary: [u8], count: Size, later: [Str]) -> Handed {
+  Handed { summary: copy summary, count, records: rolls(later) }
+}
