@@ -1,0 +1,253 @@
+// What happens to the log and its lanes when a checkpoint goes wrong.
+
+import lanelog { Wal }
+import sim
+import tasks
+import ../plain { checkpointed, image_of }
+import ../simulated_disk { Drive, Files, Platter, SimulatedDisk }
+import ../storage { Storage }
+import ./handed { Handed, checkpoint, checkpoint_by, open, recover, rolls }
+
+with Platter = SimulatedDisk.new(image_of(rolls(["7", "2"])).bytes),
+  Storage = Drive { flush_time: 1s }
+
+fn expect_log_carries_on() {
+  expect Storage.create_spare never called
+  expect lanelog.append("X") == 2
+  expect checkpoint("A") == (3, Handed { records: rolls(["7", "2", "X"]) })
+}
+
+fn fail_at_two<E: Copy>(error: E) -> Size fails E | lanelog.Error | lanelog.CheckpointError {
+  lanelog.checkpoint(
+    Handed {},
+    Handed.restore,
+    (_, record) => if record == "2".bytes { fail error },
+    _ => panic("it isn't asked for a summary"),
+  )
+}
+
+data Unreadable {}
+
+test "a program that fails changes nothing, even if it fails as the log would" with Wal = open() {
+  expect fail_at_two(Unreadable {}) fails Unreadable {}
+  expect fail_at_two(lanelog.Error.disk_failed("another")) fails :disk_failed("another")
+  expect checkpoint_by(_ => fail Unreadable {}) fails Unreadable {}
+  expect_log_carries_on()
+}
+
+test "nor does one that panics" with Wal = open() {
+  sim.allow_panics(1)
+  expect tasks.isolated(() => checkpoint_by(_ => panic("a bug"))) fails tasks.StopReport { .. }
+  expect_log_carries_on()
+}
+
+fn nap() { _ = tasks.sleep(1m) }
+
+test "nor does one that's canceled, even if it goes on to answer" with Wal = open() {
+  step = each("start", "replay", "summary")
+  tasks.limit_waits(1s, () => {
+    if step == "start" { nap() }
+    expect lanelog.checkpoint(
+      Handed {},
+      Handed.restore,
+      (_, _) => if step == "replay" { nap() },
+      _ => {
+        nap()
+        [1]
+      },
+    ) fails :canceled
+  })
+
+  expect_log_carries_on()
+}
+
+// Passes calls on to the disk, except that a read takes a second, and a rename takes a second and
+// then panics.
+type OddDriver {}
+
+OddDriver is Storage {
+  forward size, write, truncate, flush
+  forward create_spare, write_spare, flush_spare, remove_spare, flush_folder
+
+  fn read(self, at: Size, count: Size) -> Storage.read {
+    if tasks.sleep(1s) is :woke { Storage.read(at, count) } else { :canceled }
+  }
+
+  fn promote_spare(self) -> Storage.promote_spare {
+    _ = tasks.sleep(1s)
+    panic("a bug in the driver")
+  }
+}
+
+test "nor does a cancel in the middle of a read" with Wal = open() {
+  limit = each(500ms, 1500ms)
+  with Storage = OddDriver {} {
+    expect tasks.limit_waits(limit, () => checkpoint("A")) fails :canceled
+  }
+
+  expect_log_carries_on()
+}
+
+fn append_after(delay: Duration, record: [u8]) -> Size {
+  _ = tasks.sleep(delay)
+  lanelog.append(record)
+}
+
+test "a checkpoint that gives up waiting for a flush lets the lanes go on" with Wal = open() {
+  sim.allow_panics(1)
+  is_panic = each(false, true)
+  _ = tasks.all(
+    () => { expect lanelog.append("a") == 2 },
+    () => { expect append_after(200ms, "b") == 3 },
+    () => {
+      _ = tasks.sleep(100ms)
+      if is_panic {
+        expect tasks.isolated(checkpoint_until_panic) fails tasks.StopReport { .. }
+      } else {
+        expect tasks.limit_waits(500ms, () => checkpoint("A")) fails :canceled
+      }
+    },
+  )
+
+  expect Storage.create_spare never called
+  expect checkpoint("A").0 == 4
+}
+
+fn checkpoint_until_panic() {
+  _ = tasks.all(() => checkpoint("A"), () => if tasks.sleep(500ms) is :woke { panic("a bug") })
+}
+
+test "a checkpoint that's canceled while it rearranges the disk finishes" with Wal = open() {
+  answers = tasks.all(
+    () => tasks.limit_waits(500ms, () => checkpoint("A").0),
+    () => append_after(100ms, "X"),
+  )
+
+  expect answers == (2, 2)
+  expect Platter.cut_power(0) == checkpointed(rolls(["7", "2", "X"]), 2, "A")
+}
+
+test "one that's still stuck 5 s later stops the log" with Wal = open() {
+  with Storage = Drive { flush_time: 1m } {
+    expect tasks.limit_waits(1s, () => checkpoint("A")) fails :canceled
+  }
+
+  expect_stopped("a checkpoint was canceled")
+}
+
+test "one that panics there doesn't leave a lane waiting" with Wal = open() {
+  sim.allow_panics(1)
+  with Storage = OddDriver {} {
+    _ = tasks.all(
+      () => {
+        expect tasks.isolated(() => checkpoint("A")) fails tasks.StopReport { .. }
+      },
+      () => {
+        expect append_after(2500ms, "X") fails :disk_failed("a checkpoint was abandoned")
+      },
+    )
+  }
+}
+
+fn expect_stopped(reason: Str) {
+  expect lanelog.append("X") fails :disk_failed(reason)
+  expect checkpoint_by(_ => panic("it's refused")) fails :disk_failed(reason)
+}
+
+test "a failed call of the disk stops the log, and loses nothing" {
+  with Wal = open() {
+    match each(0..7) {
+      0 => Storage.size.answer_next(:failed("worn out"))
+      1 => Storage.read.answer_next(:failed("worn out"))
+      2 => Storage.create_spare.answer_next(:failed("worn out"))
+      3 => Storage.write_spare.answer_next(:failed("worn out"))
+      4 => Storage.flush_spare.answer_next(:failed("worn out"))
+      5 => Storage.promote_spare.answer_next(:failed("worn out"))
+      else => Storage.flush_folder.answer_next(:failed("worn out"))
+    }
+
+    expect checkpoint("A") fails :disk_failed("worn out")
+    expect_stopped("worn out")
+  }
+
+  // The power stayed on, so this may find a rename that isn't safe yet.
+  (log, handed) = recover()
+  with Wal = log { expect lanelog.append("X") == 2 }
+  records = rolls(["7", "2", "X"])
+  bytes = if handed.count == 0 { image_of(records).bytes } else { checkpointed(records, 2, "A") }
+  for seed in 0..20 {
+    expect Platter.cut_power_to_files(seed) == Files { log: bytes }
+  }
+}
+
+test "a failed read doesn't stop the log until its leader is done with the disk" with Wal = open() {
+  _ = tasks.all(
+    () => { expect lanelog.append("a") == 2 },
+    () => {
+      expect append_after(200ms, "b") fails :disk_failed("worn out")
+    },
+    () => {
+      _ = tasks.sleep(100ms)
+      Storage.read.answer_next(:failed("worn out"))
+      expect checkpoint("A") fails :disk_failed("worn out")
+      expect Wal.flushes() == 1
+    },
+  )
+}
+
+test "a log that stops while the program thinks isn't rearranged" with Wal = open() {
+  expect checkpoint_by(_ => {
+    Storage.flush.answer_next(:failed("worn out"))
+    expect lanelog.append("X") fails :disk_failed("worn out")
+    [1]
+  }) fails :disk_failed("worn out")
+
+  expect Storage.create_spare never called
+}
+
+// Flips a bit of the log's file, this many bytes from its end.
+fn rot(from_end: Size) {
+  :ok(size) = Storage.size() else panic("the disk works")
+  :ok(end) = Storage.read(size - from_end, from_end) else panic("the disk works")
+  expect Storage.truncate(size - from_end) is :done
+  expect Storage.write(size - from_end, concat([[end[0] ^ 1], end[1..]])) is :done
+}
+
+test "finding a safe record or summary damaged stops the log, and removes nothing" {
+  bytes = checkpointed(rolls(["7", "2", "X"]), 1, "A")
+  (from_end, reason) = each(
+    (1, "a safe record is damaged"),
+    (24, "a safe record is damaged"),
+    (bytes.size - 4155, "the summary is damaged"),
+    (bytes.size, "the summary is damaged"),
+  )
+
+  with Platter = SimulatedDisk.new(bytes), Storage = Drive { flush_time: 1s }, Wal = open() {
+    rot(from_end)
+    expect checkpoint_by(_ => panic("it isn't asked for a summary")) fails :disk_failed(reason)
+    expect_stopped(reason)
+    expect Storage.create_spare never called
+  }
+}
+
+test "so does finding one damaged that came while the program thought" with Wal = open() {
+  expect checkpoint_by(_ => {
+    _ = lanelog.append("X")
+    rot(1)
+    [1]
+  }) fails :disk_failed("a safe record is damaged")
+
+  expect_stopped("a safe record is damaged")
+  expect Storage.promote_spare never called
+}
+
+test "a checkpoint doesn't replace a file that ends somewhere else" with Wal = open() {
+  expect if each(false, true) {
+    Storage.truncate(12) is :done
+  } else {
+    Storage.write(24, [1]) is :done
+  }
+
+  expect checkpoint("A") fails :disk_failed("it doesn't end where the log does")
+  expect Storage.create_spare never called
+}
