@@ -1,5 +1,6 @@
 // What happens to the log and its lanes when a checkpoint goes wrong.
 
+import cores
 import lanelog { Wal }
 import sim
 import tasks
@@ -250,4 +251,37 @@ test "a checkpoint doesn't replace a file that ends somewhere else" with Wal = o
 
   expect checkpoint("A") fails :disk_failed("it doesn't end where the log does")
   expect Storage.create_spare never called
+}
+
+test "checkpoints that follow each other with no gap don't starve a lane" with Wal = open() {
+  _ = tasks.all(
+    () => {
+      for _ in 0..20 { _ = checkpoint("A") }
+    },
+    () => {
+      for number in 2..7 {
+        expect tasks.limit_waits(4s, () => lanelog.append("X")) == number
+      }
+    },
+  )
+}
+
+test "lanes and checkpoints that give up at any moment strand nobody, in any order of threads" {
+  with Storage = Drive { flush_time: 400ms }, Wal = lanelog.open(_ => {}, gather_time: 300ms) {
+    tasks.each_index(3, _ => { _ = lanelog.append([9]) })
+    simulate(only: [], () => cores.each(4, thread => {
+      for _ in 0..2 {
+        _ = tasks.sleep(200ms * Sim.below(5))
+        limit = 100ms * (1 + Sim.below(6))
+        match thread {
+          0 => _ = tasks.limit_waits(limit, () => checkpoint("A").0) catch :canceled { 0 }
+          1 => _ = tasks.limit_waits(limit, () => lanelog.append("X")) catch :canceled { 0 }
+          else => _ = lanelog.append("X")
+        }
+      }
+    }))
+
+    number = lanelog.append("X")
+    expect checkpoint("A").0 == number + 1
+  }
 }

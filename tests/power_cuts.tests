@@ -3,11 +3,20 @@
 
 import cores
 import lanelog { Wal }
-import ../simulated_disk { Drive, Platter, SimulatedDisk }
+import tasks
+import ../simulated_disk { Drive, Files, Platter, SimulatedDisk }
 import ../storage { Storage }
 
 // One stretch of play, from a recovery to the next cut.
-data Session { number: u8, lanes: Size, rolls: Size, calls_before_cut: Size?, seed: Int }
+data Session {
+  number: u8,
+  lanes: Size,
+  rolls: Size,
+  // How many each of two more threads asks for.
+  checkpoints: Size = 0,
+  calls_before_cut: Size?,
+  seed: Int,
+}
 
 // No two rolls are alike, and every third one has several fragments.
 fn roll_bytes(session: Session, lane: Int, roll: Int) -> List<u8> {
@@ -27,33 +36,88 @@ fn bowl(session: Session, lane: Int) -> List<Size> {
   numbers
 }
 
-// Returns each lane's acknowledgments. There are none if the recovery itself was cut short.
-fn play(session: Session) -> List<List<Size>> {
-  log = lanelog.open(_ => {}) catch _ { return List.filled(session.lanes, []) }
+// Every record since the log began. Its summary leaves nothing out, so that the rules can be
+// checked just as they are with no checkpoint.
+data History { records: List<List<u8>> = [], summarized: Size = 0 }
+
+fn History.restore(edit self, summary: [u8], count: Size) {
+  var rest = summary
+  while rest.le16(0) is some(size) {
+    @records.push(rest[2..2 + size])
+    rest = rest[2 + size..]
+  }
+
+  expect @records.size == count
+  @summarized = count
+}
+
+fn History.replay(edit self, record: [u8]) { @records.push(record) }
+
+fn History.summary(self) -> List<u8> {
+  @records.flat_map(record => concat([u16(record.size).le_bytes(), record]))
+}
+
+// Returns the counts of the checkpoints that were said to be safe.
+fn take_checkpoints(session: Session) -> List<Size> {
+  var counts = List<Size>()
+  for _ in 0..session.checkpoints {
+    _ = tasks.sleep(2ms)
+    count = lanelog.checkpoint(History {}, History.restore, History.replay, history => {
+      _ = tasks.sleep(2ms)
+      history.summary()
+    }) catch _ {
+      continue
+    }
+
+    counts.push(count)
+  }
+
+  counts
+}
+
+// The numbers that each lane was given, and the counts that checkpoints returned.
+data Told { lanes: List<List<Size>>, counts: List<Size> = [] }
+
+// Nobody is told anything if the recovery itself was cut short.
+fn play(session: Session) -> Told {
+  var history = History {}
+  log = lanelog.recover(edit history, History.restore, History.replay) catch _ {
+    return Told { lanes: List.filled(session.lanes, []) }
+  }
+
   with Wal = log {
-    cores.map(List.filled_by(session.lanes, i => i), lane => bowl(session, lane))
+    threads = session.lanes + if session.checkpoints > 0 { 2 } else { 0 }
+    answers = cores.map(List.filled_by(threads, i => i), thread => {
+      if thread < session.lanes { bowl(session, thread) } else { take_checkpoints(session) }
+    })
+
+    Told { lanes: copy answers[..session.lanes], counts: answers[session.lanes..].flatten() }
   }
 }
 
 // Recovers from a copy of the disk, so that the next session still meets the torn tail.
-fn recovered_from(disk: [u8]) -> List<List<u8>> {
-  var records = List<List<u8>>()
-  with Platter = SimulatedDisk.new(copy disk), Storage = Drive { flush_time: 1ms } {
-    _ = lanelog.open(record => records.push(record))
+fn recovered_from(disk: Files) -> History {
+  var history = History {}
+  with Platter = SimulatedDisk.from_files(disk), Storage = Drive { flush_time: 1ms } {
+    _ = lanelog.recover(edit history, History.restore, History.replay)
+    expect Platter.cut_power_to_files(0).spare is none
   }
 
-  records
+  history
 }
 
-fn expect_rules_hold(session: Session, told: [List<Size>], before: [u8], after: [u8]) {
-  earlier = recovered_from(before)
-  records = recovered_from(after)
+fn expect_rules_hold(session: Session, told: Told, before: Files, after: Files) {
+  History { records: earlier, summarized: summarized_earlier } = recovered_from(before)
+  History { records, summarized } = recovered_from(after)
+
+  // The checkpoint is no older than any that was recovered or said to be safe.
+  expect summarized >= summarized_earlier and told.counts.all(count => count <= summarized)
 
   // What an earlier recovery returned is still there.
   expect records.first_items(earlier.size) == earlier[..]
 
   var accounted_for = earlier.size
-  for lane, numbers in told {
+  for lane, numbers in told.lanes {
     // Each acknowledged roll is just where its lane was told that it is.
     for roll, number in numbers {
       expect records.get(number) == roll_bytes(session, lane, roll)
@@ -72,21 +136,21 @@ fn expect_rules_hold(session: Session, told: [List<Size>], before: [u8], after: 
 
 // Plays a session on this disk, and leaves on it what survives the cut. Returns how many rolls were
 // acknowledged.
-fn play_until_cut(edit disk: List<u8>, session: Session) -> Int {
-  with Platter = SimulatedDisk.new(disk), Storage = Drive { flush_time: 1ms } {
+fn play_until_cut(edit disk: Files, session: Session) -> Int {
+  with Platter = SimulatedDisk.from_files(disk), Storage = Drive { flush_time: 1ms } {
     if session.calls_before_cut is some(calls) { Platter.cut_power_after(calls) }
     told = play(session)
-    surviving = Platter.cut_power(session.seed)
+    surviving = Platter.cut_power_to_files(session.seed)
     expect_rules_hold(session, told, disk, surviving)
     disk = surviving
-    told.sum(numbers => numbers.size)
+    told.lanes.sum(numbers => numbers.size)
   }
 }
 
 test "wherever the power fails twice running, every acknowledged roll comes back" {
-  first_cut = each(0..30)
-  for second_cut in 0..18 {
-    var disk = List<u8>()
+  first_cut = each(0..32)
+  for second_cut in 0..20 {
+    var disk = Files { log: [] }
     session = Session {
       number: 0,
       lanes: 3,
@@ -108,11 +172,11 @@ test "wherever the power fails twice running, every acknowledged roll comes back
   }
 }
 
-type Calls = Int where 0 <= it <= 24
+type Calls = Int where 0 <= it <= 26
 type Cuts = List<(Calls, Int)> where it.size <= 5
 
 test "forty lanes keep their rolls through one cut after another" (cuts: Cuts) {
-  var disk = List<u8>()
+  var disk = Files { log: [] }
   for number, (calls, seed) in cuts {
     session = Session { number: u8(number), lanes: 40, rolls: 4, calls_before_cut: calls, seed }
     _ = play_until_cut(edit disk, session)
@@ -121,14 +185,16 @@ test "forty lanes keep their rolls through one cut after another" (cuts: Cuts) {
 
 test "the rules hold in any order of threads, and whichever call of the disk goes wrong" {
   session = Session { number: 0, lanes: 3, rolls: 2, calls_before_cut: none, seed: 0 }
-  var torn = List<u8>()
+  var torn = Files { log: [] }
   _ = play_until_cut(edit torn, session)
-  _ = torn.pop()
+  _ = torn.log.pop()
 
-  with Platter = SimulatedDisk.new(torn), Storage = Drive { flush_time: 1ms } {
+  with Platter = SimulatedDisk.from_files(torn), Storage = Drive { flush_time: 1ms } {
     next = Session { ..session, number: 1 }
     told = simulate(() => play(next))
-    for seed in 0..4 { expect_rules_hold(next, told, torn, Platter.cut_power(seed)) }
+    for seed in 0..4 {
+      expect_rules_hold(next, told, torn, Platter.cut_power_to_files(seed))
+    }
   }
 }
 
@@ -136,7 +202,60 @@ test "with a working disk, every lane is acknowledged in any order of threads" {
   session = Session { number: 0, lanes: 4, rolls: 3, calls_before_cut: none, seed: 0 }
   with Platter = SimulatedDisk.new([]), Storage = Drive { flush_time: 1ms } {
     told = simulate(only: [], () => play(session))
-    expect told.all(numbers => numbers.size == 3)
-    expect_rules_hold(session, told, [], Platter.cut_power(0))
+    expect told.lanes.all(numbers => numbers.size == 3)
+    expect_rules_hold(session, told, Files { log: [] }, Platter.cut_power_to_files(0))
+  }
+}
+
+test "wherever the power fails twice among lanes and checkpoints, every roll comes back once" {
+  first_cut = each(0..50)
+  for second_cut in first_cut % 3..50 by 3 {
+    var disk = Files { log: [] }
+    for number, calls_before_cut in [some(first_cut), some(second_cut), none] {
+      session = Session {
+        number: u8(number),
+        lanes: 3,
+        rolls: 6,
+        checkpoints: 2,
+        calls_before_cut,
+        seed: first_cut + 50 * second_cut,
+      }
+
+      expect play_until_cut(edit disk, session) == 18 or calls_before_cut is not none
+    }
+
+    expect recovered_from(disk).summarized > 0
+  }
+}
+
+const short_session = Session {
+  number: 0,
+  lanes: 2,
+  rolls: 3,
+  checkpoints: 1,
+  calls_before_cut: none,
+  seed: 0,
+}
+
+test "with checkpoints, the rules hold in any order of threads, whichever call goes wrong" {
+  var start = Files { log: [] }
+  _ = play_until_cut(edit start, short_session)
+  start.spare = [1]
+
+  with Platter = SimulatedDisk.from_files(start), Storage = Drive { flush_time: 1ms } {
+    next = Session { ..short_session, number: 1 }
+    told = simulate(() => play(next))
+    for seed in 0..4 {
+      expect_rules_hold(next, told, start, Platter.cut_power_to_files(seed))
+    }
+  }
+}
+
+test "with a working disk, checkpoints fail no lane in any order of threads" {
+  session = Session { ..short_session, lanes: 3, checkpoints: 2 }
+  with Platter = SimulatedDisk.new([]), Storage = Drive { flush_time: 1ms } {
+    told = simulate(only: [], () => play(session))
+    expect told.lanes.all(numbers => numbers.size == 3) and told.counts.size >= 1
+    expect_rules_hold(session, told, Files { log: [] }, Platter.cut_power_to_files(0))
   }
 }
