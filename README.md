@@ -1,5 +1,5 @@
 # lanelog
-A write-ahead log that lets forty bowling lanes recover every acknowledged roll after a power cut. Each thread appends a record, which is any bytes, and waits until it's safe. Those that wait together share one flush. Recovery replays the records in order, and truncates the log at the first bad or unfinished one. A simulated disk comes with it.
+A write-ahead log that lets forty bowling lanes recover every acknowledged roll after a power cut. Each thread appends a record, which is any bytes, and waits until it's safe. Those that wait together share one flush. Recovery replays the records in order, and truncates the log at the first bad or unfinished one. A checkpoint replaces the old records with a summary of your own, while the lanes bowl on. A simulated disk comes with it.
 
 ## Using it
 Add the package with `stet add PATH/TO/THIS/FOLDER alley/lanelog`, and put the line `  may use tasks` under its entry in your package.stet.
@@ -32,25 +32,79 @@ fn main() {
 
 | Call | What it does |
 |-|-|
-| `open(replay, gather_time = 500us)` | Calls `replay` with each record, cuts off any torn tail, and returns the log to provide as `Wal`. Its `recovery` says how many records it found and how many bytes it dropped. A flush is put off for up to `gather_time` if more lanes are expected. |
-| `append(record)` | Waits until the record is safe, and returns its position in the log, from 0. |
+| `open(replay, gather_time = 500us)` | Calls `replay` with each record, cuts off any torn tail, and returns the log to provide as `Wal`. Its `recovery` says how many records it found and how many bytes it dropped. A flush is put off for up to `gather_time` if more lanes are expected. On a log with a checkpoint, it fails with `:has_checkpoint` and changes nothing. |
+| `recover(edit state, restore, replay, gather_time = 500us)` | Opens any log. If there's a summary, it first calls `restore` with that and its count, which is also the log's `summarized`. If the summary has changed, it fails with `:damaged_summary` and changes nothing. |
+| `append(record)` | Waits until the record is safe, and returns how many records were ever logged before it. |
+| `checkpoint(state, restore, replay, summarize)` | Calls `restore` and `replay` as a recovery would, and puts what `summarize` returns in place of all that. Returns the summary's count once it's safe. It fails with `:busy` if another is under way. |
 | `Wal.flushes()` | Counts the flushes that appends have shared. |
 | `Platter.cut_power_after(calls)` | Has the simulated power fail in the middle of a later call of the disk. |
-| `Platter.cut_power(seed)` | Cuts it now, and returns the bytes that survive. What wasn't flushed may be kept, lost, torn or garbled. |
+| `Platter.cut_power(seed)` | Cuts it now, and returns the bytes of the log's file that survive. What wasn't flushed may be kept, lost, torn or garbled. |
+| `Platter.cut_power_to_files(seed)` | Also returns any spare file that a checkpoint left, for `SimulatedDisk.from_files`. |
 
 **If `append` fails, the record may still come back,** so don't append it again until a recovery has shown that it's missing. After `:disk_failed`, open the log again.
 
-**Keep only one log open on a disk, and call `append` inside the same `Storage` as `open`.**
+**Keep only one log open on a disk, and call `append` and `checkpoint` inside the `Storage` that it was opened in.**
 
-For another disk, provide the port in storage.stet. The format is described at the top of fragments.stet, and the batching at the top of commit_queue.stet.
+The format is described at the top of fragments.stet and head.stet, the batching at the top of commit_queue.stet, and checkpoints at the top of checkpoints.stet.
 
-In the demo, the fuses blow mid-game, and the lanes recover their scores and play on:
+In the demo, a checkpoint is taken and the fuses blow mid-game, and the lanes recover their scores and play on:
 
     stet build demo/main.stet -o tmp/demo && tmp/demo
+
+## Checkpoints
+Give the log a state to start from, and say how to restore it from a summary, replay a record into it and summarize it. Any thread may do that while the others append.
+
+```stet
+import alley/lanelog { Wal }
+import alley/lanelog/simulated_disk { Drive, Platter, SimulatedDisk }
+import alley/lanelog/storage { Storage }
+
+type Score { pins: u64 = 0 }
+
+fn Score.restore(edit self, summary: [u8], _count: Size) { @pins = summary.load_le64(0) }
+
+fn Score.replay(edit self, roll: [u8]) { @pins += roll[0] }
+
+fn Score.summary(self) -> List<u8> { concat([@pins.le_bytes()]) }
+
+fn main() {
+  with Platter = SimulatedDisk.new([]), Storage = Drive { flush_time: 1ms } {
+    with Wal = lanelog.open(_ => {}) {
+      _ = lanelog.append([7])
+      _ = lanelog.append([2])
+      _ = lanelog.checkpoint(Score {}, Score.restore, Score.replay, Score.summary)  // Returns 2.
+      _ = lanelog.append([9])
+    }
+
+    var score = Score {}
+    log = lanelog.recover(edit score, Score.restore, Score.replay)
+    Console.print("{score.pins} pins, from {log.summarized} + {log.recovery.records} rolls")
+  }
+}
+```
+
+**Start a checkpoint from an empty state, as a recovery does, and not from the live one.** The log hands it just the records that the summary will cover.
+
+Appends only wait after `summarize` has returned, while the summary and the later records go to a new file, which takes two flushes. That file is at most about 5 KB larger than a fresh log of them would be. If your code fails, panics or is canceled, nothing changes. If the disk fails, or the checkpoint finds a safe record or summary damaged, it fails with `:disk_failed` and the log stops. **A checkpoint that fails after your answer may still come back.**
+
+## A disk of your own
+Provide the port in storage.stet, which says just what each call promises. It takes two files in one folder: the log's, which has to exist even if it's empty, and a spare that only a checkpoint makes. A provider from before there were checkpoints needs the calls after the first row.
+
+| Call | On a file system |
+|-|-|
+| `size`, `read`, `write`, `truncate`, `flush` | `fstat`, `pread`, `pwrite`, `ftruncate` and `fsync`, on the log's file |
+| `create_spare` | Create the spare file, or empty it |
+| `write_spare`, `flush_spare` | `pwrite` and `fsync`, on the spare file |
+| `promote_spare` | `rename` it over the log's file, and use it as the log's from then on. A cut has to leave one or the other under that name |
+| `remove_spare` | `unlink` it, or answer `:missing` |
+| `flush_folder` | `fsync` the folder |
+
+**A checkpoint calls `size` and `read` while an append may be writing or flushing,** so the calls mustn't share a position in the file. Otherwise the log makes one at a time.
 
 ## Limits
 - **Opening wipes a disk that was never a log.** It can't tell one from a log whose first write was torn, so it truncates it to nothing, and only `recovery.dropped_bytes` shows that. Check the path before you open it.
 - **Flushed records that go bad are taken for a torn tail.** Recovery truncates at the first bad record, even if good ones follow.
+- **A checkpoint is known by two marks,** at bytes 0 and 4,096 of the file. If damage destroys both, the disk looks as if it was never a log, and is wiped. A version of this package from before there were checkpoints wipes such a log too.
 - **A power cut mustn't hurt flushed bytes,** even those that share a sector with unflushed ones, since a flush carries on in the block where the last one ended.
 - **A log isn't tied to its disk.** It writes to whichever `Storage` is nearest, and stops if that doesn't end where the log does. It can't tell apart two disks of the same size, such as two empty ones, or notice a second log that writes at the same moment.
 - **The checksum is no defense against an attacker.** It has 64 bits, so random damage has about one chance in 2^64 of passing. But a record can be crafted so that it passes after some chosen damage, even one flipped bit in its size.
@@ -64,6 +118,8 @@ In bench/busy_night.stet, forty threads log 600,000 rolls with flushes of 0.1 ms
 On four quiet cores that takes about 4 s and 15,000 flushes, which is one for each round of forty rolls. A round spends 0.11 ms on its flush, and most of the other 0.15 ms on having the operating system wake the lanes, so a crowded virtual machine can be several times slower. Recovering all 600,000 takes about 25 ms.
 
 The peak is 46 MB. Of that, 34 MB is the log's 17 MB twice over, on the simulated disk and in what `cut_power` returns. The log itself holds only the records that are waiting for a flush.
+
+In test/checkpointed_night.stet, the same lanes log as many rolls with a checkpoint every 100 ms. That takes about as long, and leaves 4,867 bytes on the disk. A summary is held whole in memory, twice over while it's being saved.
 
 ## What's proved
 format.stet defines the bytes that records become, and the records that a recovery finds in any bytes. The code is proved against that definition, and the rules are proved of the definition.
