@@ -57,7 +57,7 @@ fn replay_covered<State, E>(
   end = covered.tail.size
   var summarized: Size = 0, start = Tail {}
   if (read_last_checkpoint(end) catch e { fail give_up(e, waits) }) is some(found) {
-    restore(edit state, found.summary, found.count)
+    hand_over_summary(edit state, restore, found)
     summarized = found.count
     start = found.start
   }

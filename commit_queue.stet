@@ -15,7 +15,7 @@
 
 import ./format
 import ./fragments { Sealed, Tail }
-import ./proofs/sealing { blank, sealing_writes_the_records }
+import ./proofs/sealing { blank, blank_is_movable, sealing_writes_the_records }
 
 // Each batch starts with this much room, so that adding a record seldom has to allocate.
 const batch_capacity = 4096
@@ -281,6 +281,7 @@ pub fn CommitQueue.resume(edit self, size: Size) -> Bool {
     @phase == old @phase and @in_charge == old @in_charge
   }
 
+  proof blank_is_movable(@next_write_at, size, @queued)
   @is_paused = false
   @safe_size = size
   @next_write_at = size

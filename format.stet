@@ -1,5 +1,6 @@
-// The format that fragments.stet describes, as a definition for claims. None of it is built, so it
-// can be slow and obvious. It shares no code or constant with fragments.stet, only std's checksum.
+// The format that fragments.stet and head.stet describe, as a definition for claims. None of it is
+// built, so it can be slow and obvious. It shares no code or constant with them, only std's
+// checksum.
 
 import crc
 
@@ -100,8 +101,70 @@ pub spec fn Scan.over(self, rest: [u8]) -> Scan {
   next.over(rest[next.at - @at..])
 }
 
-pub spec fn recovered(disk: [u8]) -> Found {
-  claim 0 <= result.size <= disk.size
+// Where a disk's records start, and the checksum that the first one carries on from. The default is
+// for a log with no checkpoint.
+pub spec data Start { size: Int = 0, checksum: u64 = 0 }
 
-  Scan {}.over(disk).found
+pub spec fn Start.scan(self) -> Scan { Found { size: @size, checksum: @checksum }.at_end() }
+
+pub spec fn recovered(disk: [u8], start: Start) -> Found {
+  require 0 <= start.size <= disk.size
+
+  claim start.size <= result.size <= disk.size
+
+  start.scan().over(disk[start.size..]).found
 }
+
+pub spec fn mark() -> [u8] { [0x89, 'l', 'a', 'n', 'e', 'l', 'o', 'g', 0xc7, 0x9e, 3] }
+
+// What comes before the later records, once a summary stands for the first `count`, which ended at
+// `covered`.
+pub spec fn head(count: u64, summary: [u8], covered: Start) -> [u8] {
+  require summary.size <= 1 << 56
+
+  body = summary + repeated_byte(0, (covered.size - 4155 - summary.size).floor_mod(512))
+  fields = mark()
+    + repeated_byte(0, 4085)
+    + mark()
+    + count.le_bytes()
+    + u64(4155 + body.size).le_bytes()
+    + covered.checksum.le_bytes()
+    + u64(summary.size).le_bytes()
+    + crc.crc64_of(0, body).le_bytes()
+  fields + crc.crc64_of(0, fields).le_bytes() + body
+}
+
+// Whether a recovery takes the disk for one with a checkpoint, whole or damaged.
+pub spec fn has_checkpoint(disk: [u8]) -> Bool {
+  (appears_at(disk, mark(), 0) or appears_at(disk, mark(), 4096)) and Scan {}.step(disk) is none
+}
+
+pub spec data Checkpoint { summary: List<u8>, count: Int, start: Start }
+
+// The disk's checkpoint, unless it has none or that's damaged.
+pub spec fn checkpoint(disk: [u8]) -> Checkpoint? {
+  claim if result is some(found) { 4155 <= found.start.size <= disk.size and found.count >= 0 }
+
+  if not has_checkpoint(disk) or disk.size < 4155 { return none }
+  if disk.load_le64(4147) != crc.crc64_of(0, disk[..4147]) { return none }
+
+  count = Int(disk.load_le64(4107))
+  size = Int(disk.load_le64(4115))
+  summary_end = 4155 + disk.load_le64(4131)
+  if count > 1 << 56 or size > disk.size or summary_end > size { return none }
+  if disk.load_le64(4139) != crc.crc64_of(0, disk[4155..size]) { return none }
+
+  start = Start { size, checksum: disk.load_le64(4123) }
+  Checkpoint { summary: disk[4155..summary_end], count, start }
+}
+
+// A recovery refuses such a disk.
+pub spec fn is_damaged(disk: [u8]) -> Bool { has_checkpoint(disk) and checkpoint(disk) is none }
+
+pub spec fn start_of(disk: [u8]) -> Start { checkpoint(disk)?.start else Start {} }
+
+// How many records the disk's summary stands for.
+pub spec fn summarized(disk: [u8]) -> Int { checkpoint(disk)?.count else 0 }
+
+// The records that a recovery replays, after any summary.
+pub spec fn replayed(disk: [u8]) -> Found { recovered(disk, start_of(disk)) }

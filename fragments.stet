@@ -34,6 +34,10 @@ const ends_record: u8 = 2
 // Where a log ends, which is all that's needed to add to it. The default is an empty log's.
 pub data Tail { size: Size = 0, checksum: u64 = 0 }
 
+internal spec fn Tail.as_start(self) -> format.Start {
+  format.Start { size: @size, checksum: @checksum }
+}
+
 // Writing takes two steps, so that only the quick one has to hold the log's lock.
 
 // Adds to `out` the fragments of a record, for a log that has this many bytes before it. Their
@@ -141,7 +145,7 @@ spec fn Reader.has_read(self, start: format.Scan, bytes: [u8], is_good: Bool) ->
 
 // Returns a reader for the records that come after `start`, which may be in the middle of a block.
 pub fn Reader.new(start: Tail = Tail {}) -> Reader {
-  claim result.scan() == format.Found { size: start.size, checksum: start.checksum }.at_end()
+  claim result.scan() == start.as_start().scan()
 
   Reader { tail: start, position: start }
 }
@@ -224,6 +228,8 @@ fn hand_over<E>(record: [u8], visit: fn([u8]) fails E, edit visited: ProofOnly<L
 
 // Whether these bytes begin with a good first fragment.
 pub fn begins_log(bytes: [u8]) -> Bool {
+  claim result == (format.Scan {}.step(bytes) is not none)
+
   parse_fragment(bytes.first_items(block_size), 0) is not none
 }
 

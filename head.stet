@@ -20,6 +20,7 @@
 // Each is where a log with no checkpoint has a fragment's header, so no record can imitate one.
 
 import crc
+import ./format
 import ./fragments { Tail, block_size }
 
 // As a fragment's header, this has both an impossible size and an impossible kind.
@@ -36,6 +37,8 @@ pub const header_size = header_checksum_at + 8
 
 // Returns the head for a summary of the first `count` records, which end at `covered`.
 pub fn encode(count: Size, summary: [u8], covered: Tail) -> List<u8> {
+  claim result == format.head(u64(count), summary, covered.as_start())
+
   padding = (covered.size - header_size - summary.size).floor_mod(block_size)
   size = header_size + summary.size + padding
 
@@ -60,6 +63,10 @@ pub fn encode(count: Size, summary: [u8], covered: Tail) -> List<u8> {
 // Whether a disk that begins with these bytes has a checkpoint, whole or damaged. One that begins
 // with a good fragment hasn't, whatever a power cut has left where the second mark would be.
 pub fn is_marked(first: [u8]) -> Bool {
+  claim every disk: List<u8> {
+    if first == disk.first_items(header_size) { result == format.has_checkpoint(disk) }
+  }
+
   has_mark = first.starts_with(mark) or first.slice(second_mark_at, count_at) == mark[..]
   has_mark and not fragments.begins_log(first)
 }

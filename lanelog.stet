@@ -94,7 +94,17 @@ spec fn disk_has_worked() -> Bool {
     })
     and (every Storage.write(_, _) returned answer { answer is :done })
     and (every Storage.truncate(_) returned answer { answer is :done })
-    and every Storage.flush() returned answer { answer is :done }
+    and (every Storage.flush() returned answer { answer is :done })
+    and folder_has_worked()
+}
+
+spec fn folder_has_worked() -> Bool {
+  (every Storage.create_spare() returned answer { answer is :done })
+    and (every Storage.write_spare(_, _) returned answer { answer is :done })
+    and (every Storage.flush_spare() returned answer { answer is :done })
+    and (every Storage.promote_spare() returned answer { answer is :done })
+    and (every Storage.remove_spare() returned answer { answer is :done | :missing })
+    and every Storage.flush_folder() returned answer { answer is :done }
 }
 
 // Whether the disk has said that it ends somewhere other than where the leader's batch goes.
@@ -132,13 +142,14 @@ pub fn recover<State, E>(
 ) -> Log fails Error | CheckpointError | E uses storage.Storage, tasks {
   // It replays just the records that the format finds on the disk, and carries on after them.
   claim every disk: List<u8> {
-    found = format.recovered(disk)
+    found = format.replayed(disk)
     if succeeds and disk_holds(disk) {
-      result.replayed == found.records
+      result.summarized == format.summarized(disk)
+        and result.replayed == found.records
         and result.recovery.records == found.records.size
         and result.recovery.dropped_bytes == disk.size - found.size
-        and result.queue.safe == found.records.size
-        and result.queue.added == found.records.size
+        and result.queue.safe == result.summarized + found.records.size
+        and result.queue.added == result.queue.safe
         and result.queue.next_write_at == found.size
         and result.queue.checksum == found.checksum
     }
@@ -148,10 +159,40 @@ pub fn recover<State, E>(
     result.queue.phase is :idle and result.waits.gather_time == gather_time
   }
 
+  claim if succeeds { not result.queue.is_paused and not result.is_checkpointing }
+
+  // It refuses a damaged summary, and changes nothing unless it has got past any summary.
+  claim every disk: List<u8> {
+    if disk_holds(disk) and format.is_damaged(disk) {
+      fails and not Storage.truncate called and not Storage.remove_spare called
+    }
+  }
+
+  // It hands over the disk's summary and count, once, if it has a checkpoint.
+  claim before hand_over_summary(_, _, found) {
+    every disk: List<u8> {
+      if disk_holds(disk) { found.is_on(disk) }
+    }
+  }
+
+  claim hand_over_summary.calls.size <= 1
+  claim every disk: List<u8> {
+    if succeeds and disk_holds(disk) and format.has_checkpoint(disk) { hand_over_summary called }
+  }
+
+  // A checkpoint is only used once its rename is safe, and no spare file is left.
+  claim before hand_over_summary { Storage.flush_folder returned :done }
+  claim if succeeds {
+    last Storage.remove_spare() returned answer and answer is :done | :missing
+  }
+
+  claim after Storage.remove_spare() returned :done { Storage.flush_folder called }
+  claim if succeeds { folder_has_worked() }
+
   // It only ever truncates at the end of those records, and does if there's anything after them.
   claim before Storage.truncate(size) {
     every disk: List<u8> {
-      if disk_holds(disk) { size == format.recovered(disk).size }
+      if disk_holds(disk) { size == format.replayed(disk).size }
     }
   }
 
@@ -180,9 +221,14 @@ pub fn recover<State, E>(
   }
 
   claim Storage.write never called
+  claim Storage.create_spare never called and Storage.promote_spare never called
 
-  // Whatever is on a working disk, it only fails if `replay` does.
-  claim if fails { not disk_has_worked() or fragments.Reader.read failed _ }
+  // Whatever is on a working disk, it only fails if the program does or the summary is damaged.
+  claim every disk: List<u8> {
+    if fails and disk_holds(disk) and not format.is_damaged(disk) {
+      not disk_has_worked() or hand_over_summary failed _ or fragments.Reader.read failed _
+    }
+  }
 
   // A program that stopped without a power cut may have left records that were never flushed.
   // Those mustn't be replayed now and then be lost.
@@ -194,17 +240,17 @@ pub fn recover<State, E>(
     // Nor may its checkpoint's rename have been. If a cut undid that, it would take every record
     // that's appended from now on with it.
     flush_folder()
-    restore(edit state, found.summary, found.count)
+    hand_over_summary(edit state, restore, found)
     summarized = found.count
     start = found.start
   }
 
   var reader = fragments.Reader.new(start), at = start.size
   while at < size {
-    invariant reader.scan().at == at
+    invariant reader.scan().at == at and at <= size
     invariant every disk: List<u8> {
       if disk_holds(disk) {
-        disk.size == size and reader.scan().over(disk[at..]) == format.Scan {}.over(disk)
+        disk.size == size and reader.scan().over(disk[at..]).found == format.replayed(disk)
       }
     }
 
@@ -213,7 +259,8 @@ pub fn recover<State, E>(
       if disk_holds(disk) {
         next = reader.scan().over(blocks)
         end = at + blocks.size
-        format.Scan {}.over(disk) == if next.at == end { next.over(disk[end..]) } else { next }
+        format.replayed(disk)
+          == if next.at == end { next.over(disk[end..]).found } else { next.found }
       }
     } by {
       if disk_holds(disk) {
@@ -247,8 +294,36 @@ pub fn recover<State, E>(
 // A summary of the first `count` records, and where the later ones start.
 type Checkpoint { summary: List<u8>, count: Size, start: Tail }
 
+spec fn Checkpoint.is_on(self, disk: [u8]) -> Bool {
+  format.checkpoint(disk)
+    == format.Checkpoint { summary: @summary, count: @count, start: @start.as_start() }
+}
+
+// A claim can't see the calls of a closure, so every call of `restore` has to go through here.
+fn hand_over_summary<State, E>(
+  edit state: State,
+  restore: fn(edit State, [u8], Size) fails E,
+  found: Checkpoint,
+) fails E {
+  restore(edit state, found.summary, found.count)
+}
+
 // Returns the checkpoint of the log that's in the disk's first `size` bytes, if it has one.
 fn read_checkpoint(size: Size) -> Checkpoint? fails Error | CheckpointError {
+  claim every disk: List<u8> {
+    if disk.size == size and disk_holds(disk) {
+      if succeeds {
+        if result is some(found) { found.is_on(disk) } else { not format.has_checkpoint(disk) }
+      } else {
+        format.is_damaged(disk) or not disk_has_worked()
+      }
+    }
+  }
+
+  claim if succeeds and result is some(found) { found.start.size <= size }
+  claim if succeeds { disk_has_worked() }
+  claim before Storage.read(at, count) { at + count <= size }
+
   first = read(0, min(head.header_size, size))
   if not head.is_marked(first) { return none }
 

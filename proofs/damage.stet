@@ -2,22 +2,31 @@
 // matching checksum, which no proof can rule out.
 
 import crc
-import ../format { Scan, body, capacity, fragment, padding, recovered, written_record }
+import ../format { Scan, Start, body, capacity, fragment, padding, recovered, written_record }
 import ./round_trip { reads_fragment, truncating_loses_nothing }
 import ./scanning { reads_in_parts, reads_padding }
 
 // A record isn't returned if one byte of its padding, checksums, kinds or payloads has changed, and
 // nor is anything after it.
-pub proof fn damaged_record_is_dropped(disk: [u8], record: [u8], at: Int, byte: u8, rest: [u8]) {
-  spec found = recovered(disk)
+pub proof fn damaged_record_is_dropped(
+  disk: [u8],
+  start: Start,
+  record: [u8],
+  at: Int,
+  byte: u8,
+  rest: [u8],
+) {
+  require 0 <= start.size <= disk.size
+
+  spec found = recovered(disk, start)
   spec bytes = written_record(found.size, found.checksum, record).bytes
 
   require 0 <= at < bytes.size, byte != bytes[at], not holds_a_size(found.size, at)
 
-  claim recovered(disk[..found.size] + bytes.with_item_at(at, byte) + rest) == found
+  claim recovered(disk[..found.size] + bytes.with_item_at(at, byte) + rest, start) == found
 
-  truncating_loses_nothing(disk)
-  reads_in_parts(Scan {}, disk[..found.size], bytes.with_item_at(at, byte) + rest)
+  truncating_loses_nothing(disk, start)
+  reads_in_parts(start.scan(), disk[start.size..found.size], bytes.with_item_at(at, byte) + rest)
   refuses_record(found.at_end(), record, at, byte, rest)
 }
 

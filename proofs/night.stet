@@ -3,20 +3,22 @@
 // a leader takes one batch, and finishes it only once it has been written and flushed.
 
 import ../commit_queue { Batch, CommitQueue, Step }
-import ../format { Found, recovered }
+import ../format { Found, checkpoint, is_damaged, replayed, start_of, summarized }
 import ../fragments { Tail }
-import ./round_trip {
-  appended_records_come_back, no_tail_hurts_flushed_records, truncating_loses_nothing,
+import ./heads {
+  appending_keeps_the_log_whole, is_whole, no_tail_hurts_the_checkpoint,
+  truncating_keeps_the_checkpoint,
 }
+import ./round_trip { no_tail_hurts_flushed_records }
 
 pub type Night {
   queue: CommitQueue,
   // The record whose caller has been told to lead, and its batch once it has taken that.
   leader: Size? = none,
   batch: Batch? = none,
-  // The records that were recovered, and then those that have been added.
+  // Every record since the log began.
   logged: ProofOnly<List<List<u8>>>,
-  // The bytes that a power cut would preserve, and how many records are in them.
+  // The bytes that a power cut would preserve, and how many records they hold or summarize.
   flushed: ProofOnly<List<u8>>,
   flushed_records: Size,
 }
@@ -24,8 +26,8 @@ pub type Night {
 
   // The flushed bytes hold every record that the queue calls safe, once each and in order.
   claim @queue.safe <= @flushed_records <= @queue.taken
-  claim recovered(@flushed)
-    == Found { ..recovered(@flushed), records: @logged[..@flushed_records], size: @flushed.size }
+  claim is_whole(@flushed) and summarized(@flushed) <= @queue.safe
+  claim replayed(@flushed).records == @logged[summarized(@flushed)..@flushed_records]
 
   claim if @leader is none {
     @batch is none
@@ -36,7 +38,7 @@ pub type Night {
   // A batch goes just after them, so it never writes over them or leaves a gap.
   claim if @batch is some(batch) {
     batch.at == @flushed.size
-      and batch.previous_checksum == recovered(@flushed).checksum
+      and batch.previous_checksum == replayed(@flushed).checksum
       and batch.records == @logged[@flushed_records..@queue.taken]
       and @queue.next_write_at == batch.at + batch.written().bytes.size
       and @leader is some(leader)
@@ -44,19 +46,21 @@ pub type Night {
   } else if @leader is not none or @queue.phase is not :stopped(_) {
     @flushed_records == @queue.taken
       and @queue.next_write_at == @flushed.size
-      and @queue.checksum == recovered(@flushed).checksum
+      and @queue.checksum == replayed(@flushed).checksum
   }
 
-// Starts from any disk, with what `open` is proved to find on it.
-pub fn Night.new(disk: [u8], records: Size, tail: Tail) -> Night {
-  spec found = recovered(disk)
-  proved require records == found.records.size
+// Starts from any disk that `recover` accepts, with what it's proved to find there. `earlier` is
+// the records that the disk's summary stands for.
+pub fn Night.new(disk: [u8], earlier: [List<u8>], records: Size, tail: Tail) -> Night {
+  spec found = replayed(disk)
+  proved require not is_damaged(disk) and earlier.size == summarized(disk)
+  proved require records == earlier.size + found.records.size
   proved require tail.size == found.size and tail.checksum == found.checksum
 
-  proof truncating_loses_nothing(disk)
+  proof truncating_keeps_the_checkpoint(disk)
   Night {
     queue: CommitQueue.new(records, tail),
-    logged: proof_only(found.records),
+    logged: proof_only(earlier + found.records),
     flushed: proof_only(disk[..found.size]),
     flushed_records: records,
   }
@@ -96,7 +100,7 @@ pub fn Night.finish_batch(edit self) {
   claim old @leader is some(leader) and @comes_back(leader)
 
   batch = @batch.take() else never
-  proof appended_records_come_back(@flushed, batch.records)
+  proof appending_keeps_the_log_whole(@flushed, batch.records)
   sealed = batch.seal()
   @flushed = proof_only(@flushed + sealed.bytes)
   @flushed_records = @queue.taken
@@ -107,20 +111,31 @@ pub fn Night.finish_batch(edit self) {
 
 pub fn Night.stop(edit self, reason: Str) { @queue.stop(reason) }
 
-// Whether a recovery finds this record, intact and in its place, whatever a power cut leaves after
-// the flushed bytes.
+// Whether a recovery accepts the disk, and either its summary covers this record or it finds the
+// record intact and in its place, whatever a power cut leaves after the flushed bytes.
 spec fn Night.comes_back(self, number: Int) -> Bool {
   0 <= number < @logged.size and every torn: List<u8> {
-    recovered(@flushed + torn).records.get(number) == @logged[number]
+    disk = @flushed + torn
+    not is_damaged(disk)
+      and checkpoint(disk) == checkpoint(@flushed)
+      and if number >= summarized(disk) {
+        replayed(disk).records.get(number - summarized(disk)) == @logged[number]
+      }
   }
 }
 
 pub proof fn safe_records_come_back(night: Night) {
-  claim every number in 0..night.queue.safe { night.comes_back(number) }
+  claim every number in 0..night.flushed_records { night.comes_back(number) }
 
-  prove every torn: List<u8> {
-    recovered(night.flushed).records.is_prefix_of(recovered(night.flushed + torn).records)
-  } by {
-    no_tail_hurts_flushed_records(night.flushed, torn)
+  if night.flushed.size > 0 {
+    prove every torn: List<u8> {
+      disk = night.flushed + torn
+      not is_damaged(disk)
+        and checkpoint(disk) == checkpoint(night.flushed)
+        and replayed(night.flushed).records.is_prefix_of(replayed(disk).records)
+    } by {
+      no_tail_hurts_the_checkpoint(night.flushed, torn)
+      no_tail_hurts_flushed_records(night.flushed, start_of(night.flushed), torn)
+    }
   }
 }

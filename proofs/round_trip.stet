@@ -1,61 +1,70 @@
 // What a recovery finds in bytes that were written. `append` is proved to write what format.stet
-// defines, and `open` to find what it does, so these are rules about the two of them.
+// defines, and `recover` to find what it does, so these are rules about the two of them.
 
 import crc
 import ../format {
-  Found, Scan, body, capacity, fragment, padding, recovered, written, written_record,
+  Found, Scan, Start, body, capacity, fragment, padding, recovered, written, written_record,
 }
 import ./scanning { finds_no_less, reads_in_parts, reads_padding, stops_at_last_record }
 
 // Reading undoes writing.
 pub proof fn round_trip(records: [List<u8>]) {
   spec log = written(0, 0, records)
-  claim recovered(log.bytes) == Found { records, size: log.bytes.size, checksum: log.checksum }
+  claim recovered(log.bytes, Start {})
+    == Found { records, size: log.bytes.size, checksum: log.checksum }
 
   reads_records(Found {}, records)
 }
 
 // A recovery's truncation loses no record, whatever was on the disk.
-pub proof fn truncating_loses_nothing(disk: [u8]) {
-  spec found = recovered(disk)
-  claim Scan {}.over(disk[..found.size]) == found.at_end()
+pub proof fn truncating_loses_nothing(disk: [u8], start: Start) {
+  require 0 <= start.size <= disk.size
 
-  stops_at_last_record(Scan {}, disk)
+  spec found = recovered(disk, start)
+  claim start.scan().over(disk[start.size..found.size]) == found.at_end()
+
+  stops_at_last_record(start.scan(), disk[start.size..])
 }
 
 // Records that are written after any recovery come back, after just those that it found.
-pub proof fn appended_records_come_back(disk: [u8], records: [List<u8>]) {
-  spec found = recovered(disk)
+pub proof fn appended_records_come_back(disk: [u8], start: Start, records: [List<u8>]) {
+  require 0 <= start.size <= disk.size
+
+  spec found = recovered(disk, start)
   spec batch = written(found.size, found.checksum, records)
-  claim recovered(disk[..found.size] + batch.bytes) == Found {
+  claim recovered(disk[..found.size] + batch.bytes, start) == Found {
     records: found.records + records,
     size: found.size + batch.bytes.size,
     checksum: batch.checksum,
   }
 
-  truncating_loses_nothing(disk)
+  truncating_loses_nothing(disk, start)
   reads_records(found, records)
-  reads_in_parts(Scan {}, disk[..found.size], batch.bytes)
+  reads_in_parts(start.scan(), disk[start.size..found.size], batch.bytes)
 }
 
 // Nothing that a power cut leaves after the flushed bytes can lose, change or move their records.
-pub proof fn no_tail_hurts_flushed_records(flushed: [u8], tail: [u8]) {
-  claim recovered(flushed).records.is_prefix_of(recovered(flushed + tail).records)
+pub proof fn no_tail_hurts_flushed_records(flushed: [u8], start: Start, tail: [u8]) {
+  require 0 <= start.size <= flushed.size
 
-  finds_no_less(Scan {}, flushed, tail)
+  claim recovered(flushed, start).records.is_prefix_of(recovered(flushed + tail, start).records)
+
+  finds_no_less(start.scan(), flushed[start.size..], tail)
 }
 
 // A record that's cut short at any byte isn't returned, and all of it is truncated.
-pub proof fn unfinished_record_is_dropped(disk: [u8], record: [u8], kept: Int) {
-  spec found = recovered(disk)
+pub proof fn unfinished_record_is_dropped(disk: [u8], start: Start, record: [u8], kept: Int) {
+  require 0 <= start.size <= disk.size
+
+  spec found = recovered(disk, start)
   spec bytes = written_record(found.size, found.checksum, record).bytes
 
   require 0 <= kept < bytes.size
 
-  claim recovered(disk[..found.size] + bytes[..kept]) == found
+  claim recovered(disk[..found.size] + bytes[..kept], start) == found
 
-  truncating_loses_nothing(disk)
-  reads_in_parts(Scan {}, disk[..found.size], bytes[..kept])
+  truncating_loses_nothing(disk, start)
+  reads_in_parts(start.scan(), disk[start.size..found.size], bytes[..kept])
   reads_record(found.at_end(), record)
   finds_no_less(found.at_end(), [], bytes[..kept])
   finds_no_less(found.at_end(), bytes[..kept], bytes[kept..])

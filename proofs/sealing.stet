@@ -18,6 +18,33 @@ pub spec fn blank(log_size: Int, records: [List<u8>]) -> [u8] {
   earlier + blank_record(log_size + earlier.size, record)
 }
 
+// Records are laid out in the same way at the same place in any block.
+pub proof fn blank_is_movable(log_size: Int, moved_size: Int, records: [List<u8>]) {
+  require log_size >= 0, moved_size >= 0, log_size % 512 == moved_size % 512
+  decreases records.size
+
+  claim blank(moved_size, records) == blank(log_size, records)
+
+  if records.last() is some(record) {
+    others = records[..records.size - 1]
+    blank_is_movable(log_size, moved_size, others)
+    size = blank(log_size, others).size
+    blank_record_is_movable(log_size + size, moved_size + size, record)
+  }
+}
+
+proof fn blank_record_is_movable(log_size: Int, moved_size: Int, record: [u8]) {
+  require log_size >= 0, moved_size >= 0, log_size % 512 == moved_size % 512
+  decreases record.size
+
+  claim blank_record(moved_size, record) == blank_record(log_size, record)
+
+  if record.size > capacity(log_size) {
+    size = fragment(log_size, 0, record).size
+    blank_record_is_movable(log_size + size, moved_size + size, record[capacity(log_size)..])
+  }
+}
+
 // The same bytes, with each fragment's checksum filled in.
 pub spec fn sealed(log_size: Int, previous: u64, bytes: [u8]) -> Written {
   decreases bytes.size
