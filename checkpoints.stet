@@ -23,13 +23,40 @@ pub fn checkpoint<State, E>(
   replay: fn(edit State, [u8]) fails E,
   summarize: fn(State) -> List<u8> fails E,
 ) -> Size fails Error | CheckpointError | E uses Wal, storage.Storage, tasks {
+  // The records that it hands over, the count that it saves and the one that it returns are all
+  // those that were safe when it began.
+  claim before replay_covered(_, _, _, covered, _) {
+    last Wal.begin_checkpoint returned begun and begun.0 == covered
+  }
+
+  claim before head.encode(count, _, tail) {
+    last Wal.begin_checkpoint returned begun and begun.0 == Covered { count, tail }
+  }
+
+  claim before rearrange(new_head, covered, _) {
+    replay_covered returned _
+      and last head.encode(_, _, covered) returned encoded
+      and new_head == encoded
+  }
+
+  claim if succeeds {
+    rearrange returned _ and last Wal.begin_checkpoint returned begun and result == begun.0.count
+  }
+
+  // It ends its own checkpoint, and never another's.
+  claim after Wal.begin_checkpoint() returned _ { Wal.end_checkpoint called }
+  claim if succeeds { Wal.end_checkpoint.calls.size == 1 }
+  claim if fails {
+    Wal.end_checkpoint.calls.size == if Wal.begin_checkpoint returned _ { 1 } else { 0 }
+  }
+
   if is_lane_canceled() { fail Error.canceled }
 
   (covered, waits) = Wal.begin_checkpoint()
   checkpointing = Checkpointing {}
 
   var folded = state
-  replay_covered(edit folded, restore, replay, covered, waits)
+  _ = replay_covered(edit folded, restore, replay, covered, waits)
   summary = summarize(folded)
 
   // A program whose waits were cut short may have answered with only part of its summary.
@@ -46,14 +73,34 @@ unique type Checkpointing {} cleanup Wal.end_checkpoint()
 // The records that a checkpoint covers: how many there have ever been, and where they end.
 pub data Covered { count: Size, tail: Tail }
 
-// Only the log's own failures stop it, even if the program fails with the same type.
+// Returns the records that it handed to `replay`. Only the log's own failures stop it, even if the
+// program fails with the same type.
 fn replay_covered<State, E>(
   edit state: State,
   restore: fn(edit State, [u8], Size) fails E,
   replay: fn(edit State, [u8]) fails E,
   covered: Covered,
   waits: Waits,
-) fails Error | E {
+) -> ProofOnly<List<List<u8>>> fails Error | E {
+  // It hands over just what a recovery would find in the safe bytes, and that's all of the records.
+  claim before hand_over_summary(_, _, found) {
+    every disk: List<u8> {
+      if disk.size == covered.tail.size and reads_came_from(disk) { found.is_on(disk) }
+    }
+  }
+
+  claim every disk: List<u8> {
+    if succeeds and disk.size == covered.tail.size and reads_came_from(disk) {
+      not format.is_damaged(disk)
+        and (hand_over_summary called or not format.has_checkpoint(disk))
+        and result == format.replayed(disk).records
+        and format.summarized(disk) + result.size == covered.count
+    }
+  }
+
+  claim Storage.truncate never called and Storage.create_spare never called
+  claim Storage.promote_spare never called and Storage.remove_spare never called
+
   end = covered.tail.size
   var summarized: Size = 0, start = Tail {}
   if (read_last_checkpoint(end) catch e { fail give_up(e, waits) }) is some(found) {
@@ -64,8 +111,28 @@ fn replay_covered<State, E>(
 
   var reader = fragments.Reader.new(start), at = start.size
   while at < end {
+    invariant reader.scan().at == at and at <= end
+    invariant every disk: List<u8> {
+      if disk.size == end and reads_came_from(disk) {
+        reader.scan().over(disk[at..]).found == format.replayed(disk)
+      }
+    }
+
     if is_lane_canceled() { fail Error.canceled }
     blocks = read_blocks(at, end) catch e { fail give_up(e, waits) }
+    prove every disk: List<u8> {
+      if disk.size == end and reads_came_from(disk) {
+        next = reader.scan().over(blocks)
+        rest = disk[at + blocks.size..]
+        format.replayed(disk)
+          == if next.at == at + blocks.size { next.over(rest).found } else { next.found }
+      }
+    } by {
+      if disk.size == end and reads_came_from(disk) {
+        reads_in_parts(reader.scan(), blocks, disk[at + blocks.size..])
+      }
+    }
+
     if not reader.read(blocks, record => replay(edit state, record)) { break }
     at += blocks.size
   }
@@ -74,6 +141,8 @@ fn replay_covered<State, E>(
   if reader.tail != covered.tail or summarized + reader.records != covered.count {
     fail give_up(:disk_failed(damaged_record), waits)
   }
+
+  reader.visited
 }
 
 const damaged_record = "a safe record is damaged"
@@ -105,6 +174,33 @@ unique type Rearranging {} cleanup Wal.stop("a checkpoint was abandoned")
 
 // Puts this head in place of all that comes before `covered`, or else stops the log.
 fn rearrange(new_head: [u8], covered: Tail, waits: Waits) fails Error {
+  // The file is only replaced while nobody else is writing to it, and all that's safe is copied.
+  claim before replace_file(written_head, from, end) {
+    written_head == new_head
+      and from == covered
+      and last Wal.paused_tail returned tail
+      and end == tail
+  }
+
+  // The lanes only go on in the new file once that's safe, and otherwise the log stops.
+  claim before Wal.resume(size) { last replace_file returned new_size and size == new_size }
+  claim after Wal.paused_tail() returned _ { Wal.resume called or Wal.stop called }
+  claim if succeeds { Wal.resume called }
+
+  // If it's told to lead those who waited, it does so as `append` does.
+  claim before Wal.take_batch { last Wal.resume returned true }
+  claim after Wal.resume(_) returned true { Wal.finish_batch called or Wal.stop called }
+  claim before Storage.write(at, bytes) {
+    last Wal.take_batch returned batch and at == batch.at and bytes == batch.written().bytes
+  }
+
+  claim before Storage.flush { last Storage.write returned :done }
+  claim before Wal.finish_batch(checksum) {
+    last Storage.flush returned :done
+      and last Wal.take_batch returned batch
+      and checksum == batch.written().checksum
+  }
+
   if not pause_lanes(waits) { fail :canceled }
   end = Wal.paused_tail()
   rearranging = Rearranging {}
@@ -121,8 +217,35 @@ fn rearrange(new_head: [u8], covered: Tail, waits: Waits) fails Error {
   if has_batch { lead(waits) }
 }
 
+spec fn spare_bytes() -> [u8] { Storage.write_spare.calls.flat_map(call => call.args.bytes) }
+
 // Returns the size of the new file, which has the head and then the records up to `end`.
 fn replace_file(new_head: [u8], covered: Tail, end: Tail) -> Size fails Error {
+  require covered.size <= end.size
+
+  // The new file is written in order, and has the head and then all the rest of the old one.
+  claim before Storage.create_spare { not Storage.write_spare called }
+  claim before Storage.write_spare(at, _) {
+    Storage.create_spare returned :done and at == spare_bytes().size
+  }
+
+  claim before Storage.promote_spare {
+    every disk: List<u8> {
+      if disk_holds(disk) {
+        covered.size <= disk.size and spare_bytes() == new_head + disk[covered.size..]
+      }
+    }
+  }
+
+  claim if succeeds { result == spare_bytes().size }
+
+  // It's flushed before it takes the old one's place, and that's flushed before this returns.
+  claim before Storage.write_spare { not Storage.flush_spare called }
+  claim before Storage.promote_spare { Storage.flush_spare returned :done and disk_has_worked() }
+  claim before Storage.flush_folder { Storage.promote_spare returned :done }
+  claim if succeeds { Storage.flush_folder returned :done }
+  claim Storage.write never called and Storage.truncate never called
+
   if disk_size() != end.size { fail :disk_failed(ends_elsewhere) }
 
   create_spare()
@@ -131,6 +254,14 @@ fn replace_file(new_head: [u8], covered: Tail, end: Tail) -> Size fails Error {
   // The old file is about to go, so this checks the very bytes that it copies.
   var reader = fragments.Reader.new(covered), at = covered.size
   while at < end.size {
+    invariant reader.scan().at == at and covered.size <= at <= end.size and reader.tail.size <= at
+    invariant spare_bytes().size == new_head.size + at - covered.size
+    invariant every disk: List<u8> {
+      if disk_holds(disk) {
+        disk.size == end.size and spare_bytes() == new_head + disk[covered.size..at]
+      }
+    }
+
     blocks = read_blocks(at, end.size)
     if not reader.read(blocks, _ => {}) { break }
     write_spare(new_head.size + at - covered.size, blocks)
@@ -148,25 +279,51 @@ fn replace_file(new_head: [u8], covered: Tail, end: Tail) -> Size fails Error {
 // These are a checkpoint's steps that hold the log's lock.
 
 internal fn Log.begin_checkpoint(edit self) -> (Covered, Waits) fails Error | CheckpointError {
+  claim fails == (@queue.phase is :stopped(_) or old @is_checkpointing)
+  claim @is_checkpointing == (succeeds or old @is_checkpointing) and identical(@queue, old @queue)
+  claim if succeeds {
+    result.0.count == @queue.safe
+      and result.0.tail == @queue.safe_tail()
+      and identical(result.1, @waits)
+  }
+
   if @queue.phase is :stopped(reason) { fail Error.disk_failed(reason) }
   if @is_checkpointing { fail CheckpointError.busy }
   @is_checkpointing = true
   (Covered { count: @queue.safe, tail: @queue.safe_tail() }, @waits)
 }
 
-internal fn Log.pause(edit self) { @queue.pause() }
+internal fn Log.pause(edit self) {
+  claim identical(@queue, after_pause(old @queue))
+
+  @queue.pause()
+}
 
 internal fn Log.has_leader(self) -> Bool { @queue.phase is :led }
 
 // Returns where the log ends, once it's paused and has no leader.
 internal fn Log.paused_tail(self) -> Tail fails Error {
+  require @queue.is_paused and @queue.phase is not :led
+
+  claim fails == (@queue.phase is :stopped(_))
+  claim if succeeds {
+    result == @queue.safe_tail() and result.size == @queue.next_write_at
+  }
+
   if @queue.phase is :stopped(reason) { fail :disk_failed(reason) }
   @queue.safe_tail()
 }
 
-internal fn Log.resume(edit self, size: Size) -> Bool { @queue.resume(size) }
+internal fn Log.resume(edit self, size: Size) -> Bool {
+  claim identical((@queue, result), after_resume(old @queue, size))
+
+  @queue.resume(size)
+}
 
 internal fn Log.end_checkpoint(edit self) uses tasks {
+  claim not @is_checkpointing and identical(@queue, after_unpause(old @queue))
+  claim if old @queue.is_paused { Waits.wake_lanes(@waits) called }
+
   @is_checkpointing = false
   if @queue.is_paused {
     @queue.unpause()

@@ -57,6 +57,11 @@ pub unique port type Log {
   // Whatever methods are added, only the end of a batch makes a record safe.
   claim every method except [finish_batch] { @queue.safe == old @queue.safe }
 
+  // Nothing else starts or ends a checkpoint, so there's one at a time.
+  claim every method except [begin_checkpoint, end_checkpoint] {
+    @is_checkpointing == old @is_checkpointing
+  }
+
   // Lanes are woken on the key that they wait on.
   claim every method { identical(@waits, old @waits) }
 
@@ -78,12 +83,16 @@ pub data Recovery { records: Size, dropped_bytes: Size }
 
 // Whether everything that the disk has said so far agrees with its holding these bytes.
 spec fn disk_holds(disk: [u8]) -> Bool {
-  (every Storage.size() returned answer {
-    if answer is :ok(size) { size == disk.size }
-  })
-    and every Storage.read(at, _) returned answer {
-      if answer is :ok(bytes) { appears_at(disk, bytes, at) }
+  reads_came_from(disk)
+    and every Storage.size() returned answer {
+      if answer is :ok(size) { size == disk.size }
     }
+}
+
+spec fn reads_came_from(disk: [u8]) -> Bool {
+  every Storage.read(at, _) returned answer {
+    if answer is :ok(bytes) { appears_at(disk, bytes, at) }
+  }
 }
 
 // Whether every call of the disk so far has done all that it was asked to.
@@ -116,6 +125,15 @@ spec fn disk_ends_elsewhere() -> Bool {
 // nothing, since `replay` would miss the records that it covers.
 pub fn open<E>(replay: fn([u8]) fails E, gather_time: Duration = 500us) -> Log
     fails Error | CheckpointError | E uses storage.Storage, tasks {
+  claim every disk: List<u8> {
+    if disk_holds(disk) and format.has_checkpoint(disk) {
+      fails
+        and not fragments.Reader.read called
+        and not Storage.truncate called
+        and not Storage.remove_spare called
+    }
+  }
+
   var no_state = ()
   recover(
     edit no_state,

@@ -33,6 +33,24 @@ spec fn after_finish_batch(queue: CommitQueue, checksum: u64) -> CommitQueue {
   next
 }
 
+spec fn after_pause(queue: CommitQueue) -> CommitQueue {
+  var next = queue
+  next.pause()
+  next
+}
+
+spec fn after_unpause(queue: CommitQueue) -> CommitQueue {
+  var next = queue
+  next.unpause()
+  next
+}
+
+spec fn after_resume(queue: CommitQueue, size: Size) -> (CommitQueue, Bool) {
+  var next = queue
+  has_batch = next.resume(size)
+  (next, has_batch)
+}
+
 spec fn after_stop(queue: CommitQueue, reason: Str) -> CommitQueue {
   var next = queue
   next.stop(reason)
