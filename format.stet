@@ -120,9 +120,11 @@ pub spec fn mark() -> [u8] { [0x89, 'l', 'a', 'n', 'e', 'l', 'o', 'g', 0xc7, 0x9
 // What comes before the later records, once a summary stands for the first `count`, which ended at
 // `covered`.
 pub spec fn head(count: u64, summary: [u8], covered: Start) -> [u8] {
-  require summary.size <= 1 << 56
+  opaque
 
-  body = summary + repeated_byte(0, (covered.size - 4155 - summary.size).floor_mod(512))
+  require summary.size <= 1 << 56, covered.size >= 0
+
+  body = summary + repeated_byte(0, (covered.size % 512 + 512 - (4155 + summary.size) % 512) % 512)
   fields = mark()
     + repeated_byte(0, 4085)
     + mark()
@@ -143,6 +145,8 @@ pub spec data Checkpoint { summary: List<u8>, count: Int, start: Start }
 
 // The disk's checkpoint, unless it has none or that's damaged.
 pub spec fn checkpoint(disk: [u8]) -> Checkpoint? {
+  opaque
+
   claim if result is some(found) { 4155 <= found.start.size <= disk.size and found.count >= 0 }
 
   if not has_checkpoint(disk) or disk.size < 4155 { return none }

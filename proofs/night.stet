@@ -1,15 +1,17 @@
 // Joins the queue to the format, from one recovery to the next power cut. A Night holds the real
 // queue, and lanes may call its methods in any order. It's a model of how `append` uses the queue:
-// a leader takes one batch, and finishes it only once it has been written and flushed.
+// a leader takes one batch, and finishes it only once it has been written and flushed. A checkpoint
+// covers what's safe when it begins, and replaces the file while the queue is paused.
 
 import ../commit_queue { Batch, CommitQueue, Step }
-import ../format { Found, checkpoint, is_damaged, replayed, start_of, summarized }
+import ../format { Found, checkpoint, is_damaged, recovered, replayed, start_of, summarized }
 import ../fragments { Tail }
+import ../head
 import ./heads {
-  appending_keeps_the_log_whole, is_whole, no_tail_hurts_the_checkpoint,
+  appending_keeps_the_log_whole, is_whole, later_records_come_back, no_tail_hurts_the_checkpoint,
   truncating_keeps_the_checkpoint,
 }
-import ./round_trip { no_tail_hurts_flushed_records }
+import ./round_trip { appended_records_come_back, no_tail_hurts_flushed_records }
 
 pub type Night {
   queue: CommitQueue,
@@ -21,6 +23,8 @@ pub type Night {
   // The bytes that a power cut would preserve, and how many records they hold or summarize.
   flushed: ProofOnly<List<u8>>,
   flushed_records: Size,
+  // How many records a checkpoint that's under way covers, and where they end.
+  covered: (Size, Tail)? = none,
 }
   claim @logged.size == @queue.added and @queue.queued == @logged[@queue.taken..]
 
@@ -28,6 +32,24 @@ pub type Night {
   claim @queue.safe <= @flushed_records <= @queue.taken
   claim is_whole(@flushed) and summarized(@flushed) <= @queue.safe
   claim replayed(@flushed).records == @logged[summarized(@flushed)..@flushed_records]
+
+  // A checkpoint only covers safe records, and all the rest come after where it says they end.
+  claim if @covered is some((count, tail)) {
+    summarized(@flushed) <= count <= @queue.safe
+      and tail.size <= @flushed.size
+      and recovered(@flushed, tail.as_start())
+        == Found { ..replayed(@flushed), records: @logged[count..@flushed_records] }
+  }
+
+  claim if @queue.phase is not :stopped(_) {
+    @flushed_records == @queue.safe
+      and @queue.safe_size == @flushed.size
+      and @queue.checksum == replayed(@flushed).checksum
+  }
+
+  // The checkpoint that a cut would leave is never replaced by an older one.
+  claim every method { summarized(@flushed) >= summarized(old @flushed) }
+  claim every method except [replace_file] { checkpoint(@flushed) == checkpoint(old @flushed) }
 
   claim if @leader is none {
     @batch is none
@@ -101,6 +123,10 @@ pub fn Night.finish_batch(edit self) {
 
   batch = @batch.take() else never
   proof appending_keeps_the_log_whole(@flushed, batch.records)
+  proof if @covered is some((_, tail)) {
+    appended_records_come_back(@flushed, tail.as_start(), batch.records)
+  }
+
   sealed = batch.seal()
   @flushed = proof_only(@flushed + sealed.bytes)
   @flushed_records = @queue.taken
@@ -110,6 +136,36 @@ pub fn Night.finish_batch(edit self) {
 }
 
 pub fn Night.stop(edit self, reason: Str) { @queue.stop(reason) }
+
+pub fn Night.begin_checkpoint(edit self) {
+  require @covered is none and @queue.phase is not :stopped(_)
+
+  @covered = (@queue.safe, @queue.safe_tail())
+}
+
+pub fn Night.pause(edit self) { @queue.pause() }
+
+// The new file has been flushed and renamed. Until the folder is flushed too, a cut may leave
+// either this Night or the one before, and every safe record comes back from both.
+pub fn Night.replace_file(edit self, summary: [u8]) {
+  require @covered is not none and @queue.is_paused and @queue.phase is :idle | :gathering
+
+  claim old @covered is some((count, _))
+    and checkpoint(@flushed) is some(found)
+    and found.summary == summary
+    and found.count == count
+
+  (count, tail) = @covered.take() else never
+  size = head.encode(count, summary, tail).size + @queue.safe_size - tail.size
+  proof later_records_come_back(@flushed, u64(count), summary, tail.as_start())
+  @flushed = proof_only(format.head(u64(count), summary, tail.as_start()) + @flushed[tail.size..])
+  if @queue.resume(size) { @leader = @queue.safe }
+}
+
+pub fn Night.end_checkpoint(edit self) {
+  @covered = none
+  @queue.unpause()
+}
 
 // Whether a recovery accepts the disk, and either its summary covers this record or it finds the
 // record intact and in its place, whatever a power cut leaves after the flushed bytes.

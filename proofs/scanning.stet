@@ -1,6 +1,6 @@
 // Lemmas about format.stet's recovery.
 
-import ../format { Scan, padding }
+import ../format { Found, Scan, padding }
 
 // Reading in two parts is the same as reading all at once, as long as something bad in the first
 // part is only taken for the end of the log if that part ends with its block.
@@ -63,4 +63,25 @@ pub proof fn stops_at_last_record(scan: Scan, rest: [u8]) {
   if found != scan.found and scan.step(rest) is some(next) {
     stops_at_last_record(next, rest[next.at - scan.at..])
   }
+}
+
+pub spec fn moved(scan: Scan, distance: Int) -> Scan {
+  Scan {
+    ..scan,
+    found: Found { ..scan.found, size: scan.found.size + distance },
+    at: scan.at + distance,
+  }
+}
+
+// Bytes are read in the same way at the same place in any block.
+pub proof fn reads_when_moved(scan: Scan, distance: Int, rest: [u8]) {
+  require scan.at >= 0, scan.at + distance >= 0, distance % 512 == 0
+  decreases rest.size
+
+  claim moved(scan, distance).over(rest) == moved(scan.over(rest), distance)
+
+  prove (scan.at + distance) % 512 == scan.at % 512
+  prove moved(scan, distance).step(rest) == scan.step(rest).map(next => moved(next, distance))
+
+  if scan.step(rest) is some(next) { reads_when_moved(next, distance, rest[next.at - scan.at..]) }
 }
