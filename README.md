@@ -122,38 +122,48 @@ The peak is 46 MB. Of that, 34 MB is the log's 17 MB twice over, on the simulate
 In test/checkpointed_night.stet, the same lanes log as many rolls with a checkpoint every 100 ms. That takes about as long, and leaves 4,867 bytes on the disk. A summary is held whole in memory, twice over while it's being saved.
 
 ## What's proved
-format.stet defines the bytes that records become, and the records that a recovery finds in any bytes. The code is proved against that definition, and the rules are proved of the definition.
+format.stet defines the bytes that records and summaries become, and what a recovery finds in any bytes. The code is proved against that definition, and the rules are proved of the definition.
 
 **Appending** (lanelog.stet, commit_queue.stet)
 - `append` only returns if the queue has said that its record is safe, or it has finished a batch itself. It finishes at most one, and only once the disk has confirmed a write of just that batch's records, in the log's format, and then a flush.
 - It only writes where the disk has just said that it ends.
-- A batch holds every record that was added since the last one, in order, including its leader's own. Only the end of a batch makes records safe, and not those that were added after it was taken. There's one leader at a time, and once the log has stopped, the queue calls nothing more safe.
+- A batch holds every record that was added since the last one, in order, including its leader's own. Only the end of a batch makes records safe, and not those that were added after it was taken. There's one leader at a time, none starts while a checkpoint has paused the queue, and once the log has stopped, the queue calls nothing more safe.
 - Each of the log's locked steps does just what the queue's does, except that a stopped log refuses to add a record.
 - A lane that's told to lead finishes its batch or stops the log, and makes the call that wakes the others. One that's told to keep time ends the gathering, or sees that it has ended, and asks for its next step. These say what a lane has done by the time it returns. That it does return, and that the wake reaches every lane, is only tested.
 - Short of a panic or a limit, `append` only stops the log after one of its calls of the disk has gone wrong, or the disk doesn't end where the log does. It only fails with `:disk_failed` then, or if the log has stopped. It only fails with `:canceled` if it was told that its task is canceled, or one of its waits was cut short.
 
-**Recovering** (lanelog.stet, fragments.stet)
-- If `open` succeeds, it has joined the fragments into just the records that the format finds on the disk, and the log carries on after the last of them. It truncates exactly there, and nowhere else. The last step, which passes each record to `replay`, is only tested.
+**Recovering** (lanelog.stet, fragments.stet, head.stet)
+- If `recover` succeeds, it has found just the summary, the count and the records that the format does, and the log carries on after the last of them, and numbers on from there. It truncates exactly there, and nowhere else. The last step, which passes them to `restore` and `replay`, is only tested.
+- It fails on a damaged summary, and `open`, which calls it, fails on any checkpoint. Neither has then truncated or removed anything. A summary is only handed over once the folder has been flushed, and a recovery that succeeds has removed any spare file.
 - It flushes before it reads, never reads past the end, and never writes. It doesn't truncate after a read that failed or came up short, and doesn't succeed with a truncation unflushed.
-- Whatever the disk holds, it only fails if a call of the disk goes wrong or `replay` fails. The parser of a fragment can't panic. That the rest of `open` doesn't is only tested.
+- Whatever the disk holds, `recover` only fails if a call of the disk goes wrong, the summary is damaged, or `restore` or `replay` fails. The parser of a fragment can't panic. That the rest doesn't is only tested.
 
-**The format** (proofs/round_trip.stet, proofs/damage.stet)
+**Taking a checkpoint** (checkpoints.stet)
+- It's refused if the log has stopped or another is under way, and the queue is then left as it was. One that has begun is ended by the time it returns or fails.
+- The count that it saves and returns is the number of records that were safe when it began. Before it replaces the file, it has found that many, just as a recovery of the safe bytes would. Passing them to the program, and the program's answer to the new head, is only tested.
+- The new file is that head, and then all of the old one after those records. It's flushed before it's renamed, and the folder is flushed before the lanes go on or the call returns. Once it has the disk, it lets the lanes go on or stops the log.
+- If it leads the records that waited, it only calls them safe once they've been written and flushed.
+
+**The format** (proofs/round_trip.stet, proofs/damage.stet, proofs/heads.stet)
 - Reading undoes writing. Records that are written after any recovery come back after just those that it found, and its truncation loses none.
 - No bytes that a cut leaves after the flushed ones can lose, change or move a flushed record.
 - A record that's cut short at any byte isn't returned. Nor is one with a single changed byte, or anything after it, unless that byte is part of a fragment's size. That case and wider damage are only tested.
+- A checkpoint's new file gives back its summary, its count and just the later records, and no torn tail changes that. Its head adds less than 4,667 bytes to the summary. If any one byte of the head changes, the disk is refused. Wider damage is only tested.
 
 **All together, in a model** (proofs/night.stet)
-- From any disk, and in any order of the lanes' calls, every acknowledged record comes back intact and at the position that it was given, whatever a cut leaves after the flushed bytes. The model runs the real queue and the real sealing. It's written to follow the claims of `open` and `append`, but nothing proves that it does.
+- From any disk that can be opened, and in any order of the lanes' and a checkpoint's calls, every acknowledged record is either below the checkpoint's count or comes back intact at the position that it was given, whatever a cut leaves after the flushed bytes. The count never goes down, and only covers safe records.
+- The model runs the real queue and the real sealing, and takes a rename as one step. It's written to follow the claims of `recover`, `append` and `checkpoint`, but nothing proves that it does.
 
-The proofs assume that the disk keeps the promises in storage.stet, that only this log changes it, that the runtime's lock works, and that `replay` doesn't use the log's disk. Those about `open` are checked for the `replay` closures that this project passes.
+The proofs assume that the disk keeps the promises in storage.stet, that only this log changes it, that the runtime's lock works, and that the program's closures don't use the log or its disk. Those about `open`, `recover` and `checkpoint` are checked for the closures that this project passes.
 
 ## What's only tested
-That real threads keep the rules in NOTES.md from end to end is tested. So is that no lane waits forever, how long a timekeeper waits, that busy lanes share flushes, what a cancel, a panic or a limit does, and the simulated disk.
+That real threads keep the rules in NOTES.md from end to end is tested. So is that no lane waits forever, how long a timekeeper waits, that busy lanes share flushes, what a cancel, a panic or a limit does, which failures of a checkpoint stop the log, how its whole file compares in size with a fresh log, and the simulated disk.
 - The format is compared with a plain version, and a sample log is cut short and damaged at every byte. Whole blocks are also lost, repeated, swapped and blanked.
-- The simulated disk is compared with a plain version, and its flushes are timed on the real clock.
+- A head is damaged at every byte and every sector.
+- The simulated disk is compared with a plain version, its renames are checked by examples, and its flushes are timed on the real clock.
 - On a disk that writes wherever it's told to, a log meets a second log, the wrong disk and a disk that's been cut short.
-- The power is cut at each call of the disk, and again during the next recovery or the appends after it.
-- Lanes run in simulated orders with disk faults, deadlines and panics, and on real threads at full size. A timekeeper is stopped at each of its steps.
+- The power is cut at each call of the disk, with and without checkpoints, and again during the next recovery or the appends after it.
+- Lanes and checkpoints run in simulated orders with disk faults, deadlines and panics, and on real threads at full size. A timekeeper is stopped at each of its steps.
 
 ## What's checked at run time
-Sums of sizes, the positions that sealing uses, that a lane only asks about a record that was added, and that a batch is only taken while there's a leader or the log has stopped.
+Sums of sizes, the positions that sealing uses, that a lane only asks about a record that was added, that a batch is only taken while there's a leader or the log has stopped, that a checkpoint only takes the disk while the queue is paused and has no leader, and that it leaves the log's end at the same place in a block.
