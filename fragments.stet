@@ -162,7 +162,6 @@ pub fn Reader.read<E>(edit self, blocks: [u8], visit: fn([u8]) fails E) -> Bool 
   var at = 0
   while at < blocks.size {
     invariant 0 <= at <= blocks.size and @has_read(start, blocks[..at], true)
-    invariant at == 0 or at == blocks.size or (start.at + at) % block_size == 0
 
     block = blocks[at..min(at + @room(), blocks.size)]
     proof reads_in_parts(start, blocks[..at], block)

@@ -19,6 +19,7 @@ pub proof fn no_tail_hurts_the_checkpoint(flushed: [u8], tail: [u8]) {
 
   claim checkpoint(flushed + tail) == checkpoint(flushed) and not is_damaged(flushed + tail)
 
+  // It begins either with a head, which the tail doesn't touch, or with a good fragment.
   if has_checkpoint(flushed) {
     only_the_head_counts(flushed, flushed + tail)
   } else {
@@ -117,5 +118,4 @@ proof fn only_the_head_counts(disk: [u8], other: [u8]) {
   claim checkpoint(other) == checkpoint(disk)
 
   prove other[..4147] == disk[..4147] and other[4155..size] == disk[4155..size]
-  prove has_checkpoint(other)
 }

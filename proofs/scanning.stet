@@ -80,8 +80,5 @@ pub proof fn reads_when_moved(scan: Scan, distance: Int, rest: [u8]) {
 
   claim moved(scan, distance).over(rest) == moved(scan.over(rest), distance)
 
-  prove (scan.at + distance) % 512 == scan.at % 512
-  prove moved(scan, distance).step(rest) == scan.step(rest).map(next => moved(next, distance))
-
   if scan.step(rest) is some(next) { reads_when_moved(next, distance, rest[next.at - scan.at..]) }
 }
