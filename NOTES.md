@@ -1,7 +1,9 @@
 # Notes
 
 ## Open questions
-None. The limits that the owner has settled are in README.md.
+- May a reading hold all that it hands over in memory? The ticket doesn't say what happens when a checkpoint frees records that a slow screen has yet to be handed. For now a reading copies them first, so that it misses none and no checkpoint waits for a screen. The other way is to read a little at a time, and have checkpoints wait for the slowest screen.
+
+The limits that the owner has settled are in README.md.
 
 ## Rules that must always hold
 1. A roll that I was told is safe comes back after any power cut. It's either covered by the checkpoint or replayed after it: never both, and never neither.
@@ -9,12 +11,15 @@ None. The limits that the owner has settled are in README.md.
 3. I never get back a roll that's damaged, unfinished or that nobody logged.
 4. Rolls logged after a recovery are just as safe, and nothing that a recovery cut off ever returns.
 5. A recovery that's interrupted, or can't read the disk, loses nothing.
-6. No lane waits forever: it's told that its roll is safe, or that the log has stopped. A checkpoint doesn't change that, however long the program takes over its summary.
+6. No lane waits forever: it's told that its roll is safe, or that the log has stopped. A checkpoint or a reading doesn't change that, however long the program takes over its summary or what it's handed.
 7. Busy lanes share flushes, so there are far fewer flushes than rolls.
 8. Wherever the power fails, I get back one whole checkpoint or none, never older than the last that I was told is safe.
 9. A summary covers exactly the records that its count says, and none that a cut could still have lost.
 10. Numbering never starts again.
 11. If a byte of a safe summary has changed, opening fails and changes nothing. So does `open` on any log with a checkpoint.
+12. Every roll that a reading hands me is safe, and has the number that its append returns.
+13. A reading hands me, in order, every roll from the number that I ask for on that was acknowledged before the call. I only get a summary in place of some if it already stands for the one that I ask for, and then it comes first.
+14. Reading changes nothing on the disk.
 
 ## Other rules
 - A record or a summary may be empty, and has no limit on its size. An empty summary differs from none.
@@ -32,3 +37,7 @@ None. The limits that the owner has settled are in README.md.
 - A checkpoint stops the log if a call of the disk fails, or if it finds a safe record or summary damaged. It removes nothing then.
 - A checkpoint flushes the records that waited for it before it returns, and that counts in `Wal.flushes()`.
 - When a checkpoint returns, the disk holds at most 64 KB more than a fresh log of the summary and the later records would. What an interrupted one leaves is freed by the next recovery that succeeds.
+- A reading from the number just after the last safe record doesn't use the disk. Any other that isn't refused checks the summary and every safe record, even those before the number asked for.
+- A reading stops the log if a call of the disk fails, or if it finds a safe record or summary damaged. It hands over nothing then. A stopped log refuses all readings with `:disk_failed`, but one that has already copied its records goes on handing them over.
+- If the program fails, panics or is canceled, only its own reading ends. A canceled one is handed nothing more, and fails with `:canceled`, even if it has had its last record.
+- Once the program has answered, a checkpoint waits for the readings that are copying from the disk, while the lanes go on. If it's stopped then, nothing changes. Readings that come meanwhile wait for that one checkpoint, and may be handed its summary.
