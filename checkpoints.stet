@@ -1,9 +1,10 @@
 // Replaces a log's old records with a summary, while the lanes go on appending.
 //
 // A checkpoint first reads the records that are safe, which needs no lock, since appends only add
-// to the file. Once the program has answered, it pauses the queue, and fills a spare file with the
-// new head and the records that have come since. That's flushed and then renamed over the log's
-// file, so a power cut leaves one or the other, and each has every safe record or its summary.
+// to the file. Once the program has answered and no reading is using the file, it pauses the queue,
+// and fills a spare file with the new head and the records that have come since. That's flushed and
+// then renamed over the log's file, so a power cut leaves one or the other, and each has every safe
+// record or its summary.
 
 part of lanelog
 
@@ -67,10 +68,11 @@ pub fn checkpoint<State, E>(
   covered.count
 }
 
-// However a checkpoint ends, this lets the lanes carry on, and another checkpoint begin.
+// However a checkpoint ends, this lets lanes and readings carry on, and another checkpoint begin.
 unique type Checkpointing {} cleanup Wal.end_checkpoint()
 
-// The records that a checkpoint covers: how many there have ever been, and where they end.
+// The records that a checkpoint or a reading covers: how many there have ever been, and where they
+// end.
 pub data Covered { count: Size, tail: Tail }
 
 // Returns the records that it handed to `replay`. Only the log's own failures stop it, even if the
@@ -169,6 +171,12 @@ fn pause_lanes(waits: Waits) -> Bool {
   waits.batch_ended.wait_until(forever, () => not Wal.has_leader())
 }
 
+// Lets no new reading use the file, and waits for any that are. Returns false if it's canceled.
+fn bar_readings(waits: Waits) -> Bool {
+  Wal.raise_barrier()
+  waits.turn_ended.wait_until(forever, () => Wal.may_replace())
+}
+
 // If a panic or a limit stops a checkpoint here, nobody knows which file the log is in.
 unique type Rearranging {} cleanup Wal.stop("a checkpoint was abandoned")
 
@@ -201,7 +209,8 @@ fn rearrange(new_head: [u8], covered: Tail, waits: Waits) fails Error {
       and checksum == batch.written().checksum
   }
 
-  if not pause_lanes(waits) { fail :canceled }
+  // The lanes are paused last, so that they never wait for a reading.
+  if not bar_readings(waits) or not pause_lanes(waits) { fail :canceled }
   end = Wal.paused_tail()
   rearranging = Rearranging {}
 
@@ -293,6 +302,10 @@ internal fn Log.begin_checkpoint(edit self) -> (Covered, Waits) fails Error | Ch
   (Covered { count: @queue.safe, tail: @queue.safe_tail() }, @waits)
 }
 
+internal fn Log.raise_barrier(edit self) { @turns.raise_barrier() }
+
+internal fn Log.may_replace(self) -> Bool { @turns.may_replace() }
+
 internal fn Log.pause(edit self) {
   claim identical(@queue, after_pause(old @queue))
 
@@ -325,6 +338,8 @@ internal fn Log.end_checkpoint(edit self) uses tasks {
   claim if old @queue.is_paused { Waits.wake_lanes(@waits) called }
 
   @is_checkpointing = false
+  @turns.lower_barrier()
+  @waits.turn_ended.wake_all()
   if @queue.is_paused {
     @queue.unpause()
     @waits.wake_lanes()

@@ -2,7 +2,7 @@
 
 pub module
 
-part checkpoints, proofs/queue_steps
+part checkpoints, readings, proofs/queue_steps
 
 import tasks
 import ./commit_queue { CommitQueue }
@@ -11,6 +11,7 @@ import ./fragments
 import ./head
 import ./proofs/scanning { reads_in_parts }
 import ./storage { Storage }
+import ./turns { Turns }
 
 // Recovery reads this much at a time, so a long log needs no more memory than a short one.
 const read_size = 128 * fragments.block_size
@@ -46,6 +47,7 @@ pub locked port Wal = Log
 // It's unique because two copies would write over each other's records.
 pub unique port type Log {
   queue: CommitQueue,
+  turns: Turns = Turns.new(),
   waits: Waits,
   is_checkpointing: Bool = false,
   pub readonly recovery: Recovery,
@@ -65,11 +67,13 @@ pub unique port type Log {
   // Lanes are woken on the key that they wait on.
   claim every method { identical(@waits, old @waits) }
 
-// Everyone waits on `batch_ended`, and a timekeeper does so for up to `gather_time`.
+// Every lane waits on `batch_ended`, and a timekeeper does so for up to `gather_time`. Readings and
+// a checkpoint wait for each other on `turn_ended`.
 //
-// One key for all is the fastest. A tree of keys, in which lanes wake each other, shortens some of
-// their sleeps, and the runtime then has them spin while others are waiting for a processor.
-pub type Waits { gather_time: Duration, batch_ended: tasks.Notify }
+// One key for all lanes is the fastest. A tree of keys, in which lanes wake each other, shortens
+// some of their sleeps, and the runtime then has them spin while others are waiting for a
+// processor.
+pub type Waits { gather_time: Duration, batch_ended: tasks.Notify, turn_ended: tasks.Notify }
 
 // A claim can't name the calls of `tasks`, so claims name these.
 fn Waits.wait_for_batch(self) -> tasks.WaitEnd { @batch_ended.wait() }
@@ -302,7 +306,7 @@ pub fn recover<State, E>(
   recovery = Recovery { records: reader.records, dropped_bytes: size - reader.tail.size }
   Log {
     queue: CommitQueue.new(summarized + reader.records, reader.tail),
-    waits: Waits { gather_time, batch_ended: tasks.Notify.new() },
+    waits: Waits { gather_time, batch_ended: tasks.Notify.new(), turn_ended: tasks.Notify.new() },
     recovery,
     summarized,
     replayed: reader.visited,

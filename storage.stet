@@ -7,8 +7,9 @@ pub module
 // until they've been flushed. A failure holds its reason.
 //
 // Calls come from any of the log's callers' threads. It makes one at a time, except that a
-// checkpoint may call `size` and `read` while an append uses the disk. Those reads are only of
-// bytes that have been flushed.
+// checkpoint and any number of readings may call `size` and `read` at once, even while an append
+// uses the disk. Those reads are only of bytes that have been flushed, and none is made while
+// there's a call about the spare file or the folder.
 pub port Storage {
   // These five are about the log's file.
   size() within forever -> ok(Size) | failed(Text)

@@ -1,4 +1,4 @@
-// A program that just remembers what the log hands it, for the tests of checkpoints.
+// A program that just remembers what the log hands it, for tests of checkpoints and readings.
 
 import lanelog
 
@@ -42,4 +42,38 @@ pub fn rolls(texts: [Str]) -> List<List<u8>> { texts.map(text => copy text.bytes
 // What a log hands over if it has this checkpoint, and then these records.
 pub fn summary_and(summary: [u8], count: Size, later: [Str]) -> Handed {
   Handed { summary: copy summary, count, records: rolls(later) }
+}
+
+// What a reading has handed over: any summary with its count, and each record with its number.
+pub data Screen { summary: (List<u8>, Size)? = none, records: List<(List<u8>, Size)> = [] }
+
+pub fn Screen.restore(edit self, summary: [u8], count: Size) {
+  expect self == Screen {}
+  @summary = (copy summary, count)
+}
+
+pub fn Screen.replay(edit self, record: [u8], number: Size) { @records.push((copy record, number)) }
+
+// Returns what the reading returned, and what it handed over.
+pub fn read_from(first: Size) -> (Size, Screen) {
+  read_while(first, _ => {})
+}
+
+// The same, but calls `dwell` with each record's number once it's been handed that.
+pub fn read_while<E>(first: Size, dwell: fn(Size) fails E) -> (Size, Screen) {
+  var screen = Screen {}
+  next = lanelog.read_from(first, edit screen, Screen.restore, (seen, record, number) => {
+    seen.replay(record, number)
+    dwell(number)
+  })
+
+  (next, screen)
+}
+
+pub fn shown(records: [(Str, Size)]) -> Screen {
+  Screen { records: records.map(((text, number)) => (copy text.bytes, number)) }
+}
+
+pub fn Screen.after(self, summary: [u8], count: Size) -> Screen {
+  Screen { ..self, summary: (copy summary, count) }
 }

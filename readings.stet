@@ -1,0 +1,96 @@
+// Hands a program the records that it has missed, while the lanes go on appending.
+//
+// A reading first copies what it will hand over, from the records that are safe. Appends only add
+// to the file, so they needn't wait for that, but a checkpoint replaces it, so the two take turns.
+// The program is only called once the turn is over, so however slow it is, it holds up nobody.
+
+part of lanelog
+
+// A reading asked for a number above `next`, which is the one just after the last safe record.
+pub data TooFarAhead { next: Size }
+
+TooFarAhead is Shown {
+  fn text(self) -> Text { "the log can't be read from beyond number {@next} yet" }
+}
+
+// Calls `replay` with each safe record and its number, in order, from number `first` on. If a
+// summary already stands for that record, it calls `restore` with the summary and its count, and
+// then `replay` with the records after those. Returns the number to ask for next time.
+//
+// Any number of threads may read at once, and the closures may take as long as they like. All that
+// they're to be handed is held in memory meanwhile.
+//
+// If the closures fail, panic or are canceled, only this reading ends. If the log itself fails with
+// `:disk_failed`, it has stopped, and nothing was handed over. That includes finding damage.
+pub fn read_from<State, E>(
+  first: Size,
+  edit state: State,
+  restore: fn(edit State, [u8], Size) fails E,
+  replay: fn(edit State, [u8], Size) fails E,
+) -> Size fails Error | TooFarAhead | E uses Wal, storage.Storage, tasks {
+  if is_lane_canceled() { fail Error.canceled }
+
+  next = Wal.safe_records().count
+  if first > next { fail TooFarAhead { next } }
+  if first == next { return next }
+
+  missed = copy_missed(first)
+  if missed.summary is some(summary) { restore(edit state, summary, missed.first) }
+  for i, record in missed.records {
+    if is_lane_canceled() { fail Error.canceled }
+    replay(edit state, record, missed.first + i)
+  }
+
+  // A program whose waits were cut short may not have finished with the last thing it was handed.
+  if is_lane_canceled() { fail Error.canceled }
+  missed.next
+}
+
+// What a reading hands over: the records from number `first` up to `next`, after any summary of
+// those before. It's filled in as a recovery's state is, from the start of the log.
+type Missed { first: Size, next: Size = 0, summary: List<u8>? = none, records: List<List<u8>> = [] }
+
+fn Missed.restore(edit self, summary: [u8], count: Size) {
+  @next = count
+  if @first < count {
+    @first = count
+    @summary = copy summary
+  }
+}
+
+fn Missed.replay(edit self, record: [u8]) {
+  if @next >= @first { @records.push(record) }
+  @next += 1
+}
+
+// However a reading's turn ends, this lets a checkpoint have the file.
+unique type Reading { ticket: Size } cleanup Wal.end_reading(ticket)
+
+fn copy_missed(first: Size) -> Missed fails Error {
+  (ticket, waits) = Wal.begin_reading()
+  reading = Reading { ticket }
+  if not waits.turn_ended.wait_until(forever, () => Wal.may_read(ticket)) { fail :canceled }
+
+  // Until it was this reading's turn, a checkpoint could have moved them.
+  covered = Wal.safe_records()
+  var missed = Missed { first }
+  _ = replay_covered(edit missed, Missed.restore, Missed.replay, covered, waits)
+  _ = take reading
+  missed
+}
+
+// These are a reading's steps that hold the log's lock.
+
+internal fn Log.safe_records(self) -> Covered fails Error {
+  if @queue.phase is :stopped(reason) { fail :disk_failed(reason) }
+  Covered { count: @queue.safe, tail: @queue.safe_tail() }
+}
+
+internal fn Log.begin_reading(edit self) -> (Size, Waits) { (@turns.join(), @waits) }
+
+internal fn Log.may_read(self, ticket: Size) -> Bool { @turns.may_read(ticket) }
+
+internal fn Log.end_reading(edit self, ticket: Size) uses tasks {
+  @turns.leave(ticket)
+  if @turns.may_replace() { @waits.turn_ended.wake_all() }
+}
