@@ -154,12 +154,17 @@ fn read_last_checkpoint(end: Size) -> Checkpoint? fails Error {
   read_checkpoint(end) catch CheckpointError(_) { fail :disk_failed("the summary is damaged") }
 }
 
+// Even if a panic or a limit cuts the wait for the leader short, the lanes aren't left paused.
+unique type Stopping { reason: Text } cleanup Wal.stop(reason)
+
 // Stops the log if the disk has failed, and returns the error. A lane that's told so may open the
 // log again at once, so any leader has to be done with the disk first.
 fn give_up(error: Error, waits: Waits) -> Error {
   if error is :disk_failed(reason) {
+    stopping = Stopping { reason }
+    Wal.begin_stopping()
     _ = as_cleanup(() => pause_lanes(waits))
-    Wal.stop(reason)
+    _ = take stopping
   }
 
   error
@@ -302,6 +307,8 @@ internal fn Log.begin_checkpoint(edit self) -> (Covered, Waits) fails Error | Ch
   (Covered { count: @queue.safe, tail: @queue.safe_tail() }, @waits)
 }
 
+internal fn Log.begin_stopping(edit self) { @is_stopping = true }
+
 internal fn Log.raise_barrier(edit self) { @turns.raise_barrier() }
 
 internal fn Log.may_replace(self) -> Bool { @turns.may_replace() }
@@ -334,13 +341,14 @@ internal fn Log.resume(edit self, size: Size) -> Bool {
 }
 
 internal fn Log.end_checkpoint(edit self) uses tasks {
-  claim not @is_checkpointing and identical(@queue, after_unpause(old @queue))
-  claim if old @queue.is_paused { Waits.wake_lanes(@waits) called }
+  claim not @is_checkpointing
+  claim identical(@queue, if @is_stopping { old @queue } else { after_unpause(old @queue) })
+  claim if old @queue.is_paused and not @is_stopping { Waits.wake_lanes(@waits) called }
 
   @is_checkpointing = false
   @turns.lower_barrier()
   @waits.turn_ended.wake_all()
-  if @queue.is_paused {
+  if @queue.is_paused and not @is_stopping {
     @queue.unpause()
     @waits.wake_lanes()
   }

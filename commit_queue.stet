@@ -88,7 +88,7 @@ pub type CommitQueue {
   claim every method except [take_batch, resume] { @next_write_at == old @next_write_at }
   claim every method except [finish_batch, resume] { @safe_size == old @safe_size }
 
-  // No leader starts during a pause, which lasts until its checkpoint ends it.
+  // No leader starts during a pause, which lasts until a checkpoint ends it.
   claim every method except [resume] {
     if old @is_paused and @phase is :led { old @phase is :led }
   }

@@ -50,6 +50,9 @@ pub unique port type Log {
   turns: Turns = Turns.new(),
   waits: Waits,
   is_checkpointing: Bool = false,
+  // A reading or a checkpoint has found the disk bad, and will stop the log once it has no leader.
+  // The end of a checkpoint mustn't lift that pause.
+  is_stopping: Bool = false,
   pub readonly recovery: Recovery,
   // How many records the recovered summary stood for, or 0 if there was none.
   pub readonly summarized: Size,

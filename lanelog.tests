@@ -25,7 +25,8 @@ type StoppedLane {}
 StoppedLane is Wal {
   forward add, flushes, abandon_gathering, stop
   forward begin_checkpoint, pause, has_leader, paused_tail, resume, end_checkpoint
-  forward raise_barrier, may_replace, safe_records, begin_reading, may_read, end_reading
+  forward begin_stopping, raise_barrier, may_replace
+  forward safe_records, begin_reading, may_read, end_reading
 
   fn is_gathering(self, number: Size) -> Bool {
     count_step()

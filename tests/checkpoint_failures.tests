@@ -8,6 +8,7 @@ import ../plain { checkpointed, image_of }
 import ../simulated_disk { Drive, Files, Platter, SimulatedDisk }
 import ../storage { Storage }
 import ./handed { Handed, checkpoint, checkpoint_by, open, recover, rolls }
+import ./rot { rot }
 
 with Platter = SimulatedDisk.new(image_of(rolls(["7", "2"])).bytes),
   Storage = Drive { flush_time: 1s }
@@ -204,14 +205,6 @@ test "a log that stops while the program thinks isn't rearranged" with Wal = ope
   }) fails :disk_failed("worn out")
 
   expect Storage.create_spare never called
-}
-
-// Flips a bit of the log's file, this many bytes from its end.
-fn rot(from_end: Size) {
-  :ok(size) = Storage.size() else panic("the disk works")
-  :ok(end) = Storage.read(size - from_end, from_end) else panic("the disk works")
-  expect Storage.truncate(size - from_end) is :done
-  expect Storage.write(size - from_end, concat([[end[0] ^ 1], end[1..]])) is :done
 }
 
 test "finding a safe record or summary damaged stops the log, and removes nothing" {
