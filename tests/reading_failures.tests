@@ -8,6 +8,7 @@ import ../simulated_disk { Drive, Platter, SimulatedDisk }
 import ../storage { Storage }
 import ./handed { Screen, checkpoint, checkpoint_by, open, read_from, read_while, rolls, shown }
 import ./rot { rot }
+import ./slow_reads { SlowReads }
 
 const drive = Drive { flush_time: 1s }
 
@@ -60,20 +61,6 @@ test "so does one that's canceled, which is handed nothing more" with Wal = open
   })
 
   expect_log_carries_on()
-}
-
-// Passes calls on to the disk, except that a read takes a second, and may then panic.
-type SlowReads { panics: Bool = false }
-
-SlowReads is Storage {
-  forward size, write, truncate, flush
-  forward create_spare, write_spare, flush_spare, promote_spare, remove_spare, flush_folder
-
-  fn read(self, at: Size, count: Size) -> Storage.read {
-    if tasks.sleep(1s) is not :woke { return :canceled }
-    if @panics { panic("a bug in the driver") }
-    Storage.read(at, count)
-  }
 }
 
 test "so does a cancel or a panic in the middle of a read" with Wal = open() {
