@@ -14,6 +14,8 @@ data Session {
   rolls: Size,
   // How many each of two more threads asks for.
   checkpoints: Size = 0,
+  // How many each of two screens asks for.
+  readings: Size = 0,
   calls_before_cut: Size?,
   seed: Int,
 }
@@ -75,8 +77,44 @@ fn take_checkpoints(session: Session) -> List<Size> {
   counts
 }
 
-// The numbers that each lane was given, and the counts that checkpoints returned.
-data Told { lanes: List<List<Size>>, counts: List<Size> = [] }
+// Returns every record that a screen has been handed, or that a summary has stood for.
+fn watch(session: Session) -> List<List<u8>> {
+  var screen = History {}
+  for _ in 0..session.readings {
+    _ = tasks.sleep(3ms)
+    next = lanelog.read_from(
+      screen.records.size,
+      edit screen,
+      History.skip_to,
+      History.show,
+    ) catch _ {
+      continue
+    }
+
+    expect next == screen.records.size
+  }
+
+  screen.records
+}
+
+fn History.skip_to(edit self, summary: [u8], count: Size) {
+  seen = @records.take()
+  @restore(summary, count)
+  expect count > seen.size and @records[..seen.size] == seen[..]
+}
+
+fn History.show(edit self, record: [u8], number: Size) {
+  expect number == @records.size
+  @replay(record)
+}
+
+// The numbers that each lane was given, the counts that checkpoints returned, and the records that
+// each screen shows.
+data Told {
+  lanes: List<List<Size>> = [],
+  counts: List<Size> = [],
+  screens: List<List<List<u8>>> = [],
+}
 
 // Nobody is told anything if the recovery itself was cut short.
 fn play(session: Session) -> Told {
@@ -86,12 +124,19 @@ fn play(session: Session) -> Told {
   }
 
   with Wal = log {
-    threads = session.lanes + if session.checkpoints > 0 { 2 } else { 0 }
+    writers = session.lanes + if session.checkpoints > 0 { 2 } else { 0 }
+    threads = writers + if session.readings > 0 { 2 } else { 0 }
     answers = cores.map(List.filled_by(threads, i => i), thread => {
-      if thread < session.lanes { bowl(session, thread) } else { take_checkpoints(session) }
+      if thread < session.lanes { return Told { lanes: [bowl(session, thread)] } }
+      if thread < writers { return Told { counts: take_checkpoints(session) } }
+      Told { screens: [watch(session)] }
     })
 
-    Told { lanes: copy answers[..session.lanes], counts: answers[session.lanes..].flatten() }
+    Told {
+      lanes: answers.flat_map(answer => answer.lanes),
+      counts: answers.flat_map(answer => answer.counts),
+      screens: answers.flat_map(answer => answer.screens),
+    }
   }
 }
 
@@ -115,6 +160,9 @@ fn expect_rules_hold(session: Session, told: Told, before: Files, after: Files) 
 
   // What an earlier recovery returned is still there.
   expect records.first_items(earlier.size) == earlier[..]
+
+  // So is all that a screen was handed, under the same numbers.
+  for shown in told.screens { expect records.first_items(shown.size) == shown[..] }
 
   var accounted_for = earlier.size
   for lane, numbers in told.lanes {
@@ -258,4 +306,47 @@ test "with a working disk, checkpoints fail no lane in any order of threads" {
     expect told.lanes.all(numbers => numbers.size == 3) and told.counts.size >= 1
     expect_rules_hold(session, told, Files { log: [] }, Platter.cut_power_to_files(0))
   }
+}
+
+test "wherever the power fails, every roll that a screen was handed comes back" {
+  calls_before_cut = each(0..100)
+  for seed in 0..3 {
+    var disk = Files { log: [] }
+    session = Session { ..short_session, lanes: 3, rolls: 8, checkpoints: 2, readings: 6, seed }
+    _ = play_until_cut(edit disk, Session { ..session, calls_before_cut })
+    expect play_until_cut(edit disk, Session { ..session, number: 1 }) == 24
+  }
+}
+
+test "with screens, the rules hold in any order of threads, whichever call goes wrong" {
+  session = Session { ..short_session, readings: 3 }
+  with Platter = SimulatedDisk.new([]), Storage = Drive { flush_time: 1ms } {
+    told = simulate(() => play(session))
+    for seed in 0..4 {
+      expect_rules_hold(session, told, Files { log: [] }, Platter.cut_power_to_files(seed))
+    }
+  }
+}
+
+test "with a working disk, a lane can read its roll at once, in any order of threads" {
+  session = Session { ..short_session, checkpoints: 3 }
+  with Platter = SimulatedDisk.new([]), Storage = Drive { flush_time: 1ms } {
+    with Wal = lanelog.open(_ => {}) {
+      simulate(only: [], () => cores.each(4, thread => {
+        if thread == 3 { return expect_every_checkpoint(session) }
+
+        var screen = History {}
+        for roll in 0..session.rolls {
+          number = lanelog.append(roll_bytes(session, thread, roll))
+          next = lanelog.read_from(screen.records.size, edit screen, History.skip_to, History.show)
+          expect next == screen.records.size
+          expect screen.records.get(number) == roll_bytes(session, thread, roll)
+        }
+      }))
+    }
+  }
+}
+
+fn expect_every_checkpoint(session: Session) {
+  expect take_checkpoints(session).size == session.checkpoints
 }
