@@ -195,6 +195,11 @@ fn rearrange(new_head: [u8], covered: Tail, waits: Waits) fails Error {
       and end == tail
   }
 
+  // Nor is any reading using it, and the lanes aren't paused until that's so.
+  claim before Wal.may_replace { Wal.raise_barrier called }
+  claim before Wal.pause { last Wal.may_replace returned true }
+  claim before replace_file { last Wal.may_replace returned true }
+
   // The lanes only go on in the new file once that's safe, and otherwise the log stops.
   claim before Wal.resume(size) { last replace_file returned new_size and size == new_size }
   claim after Wal.paused_tail() returned _ { Wal.resume called or Wal.stop called }
@@ -307,11 +312,23 @@ internal fn Log.begin_checkpoint(edit self) -> (Covered, Waits) fails Error | Ch
   (Covered { count: @queue.safe, tail: @queue.safe_tail() }, @waits)
 }
 
-internal fn Log.begin_stopping(edit self) { @is_stopping = true }
+internal fn Log.begin_stopping(edit self) {
+  claim @is_stopping and identical(@queue, old @queue)
 
-internal fn Log.raise_barrier(edit self) { @turns.raise_barrier() }
+  @is_stopping = true
+}
 
-internal fn Log.may_replace(self) -> Bool { @turns.may_replace() }
+internal fn Log.raise_barrier(edit self) {
+  claim identical((@turns, @queue), (after_raise_barrier(old @turns), old @queue))
+
+  @turns.raise_barrier()
+}
+
+internal fn Log.may_replace(self) -> Bool {
+  claim result == @turns.may_replace()
+
+  @turns.may_replace()
+}
 
 internal fn Log.pause(edit self) {
   claim identical(@queue, after_pause(old @queue))
@@ -342,12 +359,13 @@ internal fn Log.resume(edit self, size: Size) -> Bool {
 
 internal fn Log.end_checkpoint(edit self) uses tasks {
   claim not @is_checkpointing
+  claim identical(@turns, after_lower_barrier(old @turns)) and Waits.wake_next_turn(@waits) called
   claim identical(@queue, if @is_stopping { old @queue } else { after_unpause(old @queue) })
   claim if old @queue.is_paused and not @is_stopping { Waits.wake_lanes(@waits) called }
 
   @is_checkpointing = false
   @turns.lower_barrier()
-  @waits.turn_ended.wake_all()
+  @waits.wake_next_turn()
   if @queue.is_paused and not @is_stopping {
     @queue.unpause()
     @waits.wake_lanes()

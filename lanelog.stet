@@ -67,6 +67,13 @@ pub unique port type Log {
     @is_checkpointing == old @is_checkpointing
   }
 
+  // Only a reading's or a checkpoint's own steps take or end a turn.
+  claim every method except [begin_reading, end_reading, raise_barrier, end_checkpoint] {
+    identical(@turns, old @turns)
+  }
+
+  claim every method except [begin_stopping] { @is_stopping == old @is_stopping }
+
   // Lanes are woken on the key that they wait on.
   claim every method { identical(@waits, old @waits) }
 
@@ -82,6 +89,8 @@ pub type Waits { gather_time: Duration, batch_ended: tasks.Notify, turn_ended: t
 fn Waits.wait_for_batch(self) -> tasks.WaitEnd { @batch_ended.wait() }
 
 fn Waits.wake_lanes(self) { @batch_ended.wake_all() }
+
+fn Waits.wake_next_turn(self) { @turn_ended.wake_all() }
 
 fn is_lane_canceled() -> Bool { tasks.is_canceled() }
 

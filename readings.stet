@@ -67,6 +67,38 @@ fn Missed.replay(edit self, record: [u8]) {
 unique type Reading { ticket: Size } cleanup Wal.end_reading(ticket)
 
 fn copy_missed(first: Size) -> Missed fails Error {
+  // It changes nothing on the disk.
+  claim never uses Storage except [Storage.size, Storage.read]
+
+  // It only uses the file during its own turn, and only for what was safe once that had begun.
+  claim before Wal.safe_records {
+    last Wal.begin_reading returned begun and last Wal.may_read(begun.0) returned true
+  }
+
+  claim before replay_covered(_, _, _, covered, _) {
+    last Wal.safe_records returned safe and covered == safe
+  }
+
+  claim before Storage.size { Wal.safe_records returned _ and not Wal.end_reading called }
+  claim before Storage.read(at, count) {
+    not Wal.end_reading called
+      and last Wal.safe_records returned safe
+      and at + count <= safe.tail.size
+  }
+
+  claim if succeeds { replay_covered returned _ }
+
+  // It ends its turn.
+  claim after Wal.begin_reading() returned _ { Wal.end_reading called }
+  claim if succeeds {
+    last Wal.begin_reading returned begun
+      and every Wal.end_reading(ticket) returned _ { ticket == begun.0 }
+  }
+
+  // If it blames the disk, the log has stopped. If it succeeds, it hasn't held up the lanes.
+  claim if fails :disk_failed(_) { Wal.stop called or Wal.safe_records failed _ }
+  claim if succeeds { not Wal.pause called and not Wal.stop called }
+
   (ticket, waits) = Wal.begin_reading()
   reading = Reading { ticket }
   if not waits.turn_ended.wait_until(forever, () => Wal.may_read(ticket)) { fail :canceled }
@@ -82,15 +114,32 @@ fn copy_missed(first: Size) -> Missed fails Error {
 // These are a reading's steps that hold the log's lock.
 
 internal fn Log.safe_records(self) -> Covered fails Error {
+  claim fails == (@queue.phase is :stopped(_))
+  claim if succeeds {
+    result.count == @queue.safe and result.tail == @queue.safe_tail()
+  }
+
   if @queue.phase is :stopped(reason) { fail :disk_failed(reason) }
   Covered { count: @queue.safe, tail: @queue.safe_tail() }
 }
 
-internal fn Log.begin_reading(edit self) -> (Size, Waits) { (@turns.join(), @waits) }
+internal fn Log.begin_reading(edit self) -> (Size, Waits) {
+  claim identical((@turns, result.0), after_join(old @turns))
+  claim identical((@queue, result.1), (old @queue, @waits))
 
-internal fn Log.may_read(self, ticket: Size) -> Bool { @turns.may_read(ticket) }
+  (@turns.join(), @waits)
+}
+
+internal fn Log.may_read(self, ticket: Size) -> Bool {
+  claim result == @turns.may_read(ticket)
+
+  @turns.may_read(ticket)
+}
 
 internal fn Log.end_reading(edit self, ticket: Size) uses tasks {
+  claim identical((@turns, @queue), (after_leave(old @turns, ticket), old @queue))
+  claim if @turns.may_replace() { Waits.wake_next_turn(@waits) called }
+
   @turns.leave(ticket)
-  if @turns.may_replace() { @waits.turn_ended.wake_all() }
+  if @turns.may_replace() { @waits.wake_next_turn() }
 }
