@@ -28,6 +28,38 @@ pub fn read_from<State, E>(
   restore: fn(edit State, [u8], Size) fails E,
   replay: fn(edit State, [u8], Size) fails E,
 ) -> Size fails Error | TooFarAhead | E uses Wal, storage.Storage, tasks {
+  // It changes nothing on the disk, though the program's closures may.
+  claim never uses Storage except [Storage.size, Storage.read, restore, replay]
+
+  // It hands over all that it copied, once each: any summary, and then the records by number.
+  claim before show_summary(_, _, summary, count) {
+    last copy_missed(first) returned missed
+      and missed.summary == summary
+      and count == missed.first
+      and not show_summary called
+      and not show_record called
+  } except [restore, replay]
+
+  claim before show_record(_, _, record, number) {
+    last copy_missed(first) returned missed
+      and number == missed.first + show_record.calls.size
+      and missed.records.get(number - missed.first) == record
+  } except [restore, replay]
+
+  claim if succeeds {
+    (last copy_missed(first) returned missed
+        and result == missed.next
+        and show_record.calls.size == missed.records.size
+        and (show_summary called or missed.summary is none))
+      or (last Wal.safe_records returned safe and first == safe.count and result == first)
+  } except [restore, replay]
+
+  // It only goes on for the number of a safe record.
+  claim before copy_missed { last Wal.safe_records returned safe and first < safe.count } except [
+    restore,
+    replay,
+  ]
+
   if is_lane_canceled() { fail Error.canceled }
 
   next = Wal.safe_records().count
@@ -35,10 +67,10 @@ pub fn read_from<State, E>(
   if first == next { return next }
 
   missed = copy_missed(first)
-  if missed.summary is some(summary) { restore(edit state, summary, missed.first) }
+  if missed.summary is some(summary) { show_summary(edit state, restore, summary, missed.first) }
   for i, record in missed.records {
     if is_lane_canceled() { fail Error.canceled }
-    replay(edit state, record, missed.first + i)
+    show_record(edit state, replay, record, missed.first + i)
   }
 
   // A program whose waits were cut short may not have finished with the last thing it was handed.
@@ -46,11 +78,40 @@ pub fn read_from<State, E>(
   missed.next
 }
 
+// A claim can't see the calls of a closure, so a reading's have to go through these two.
+fn show_summary<State, E>(
+  edit state: State,
+  restore: fn(edit State, [u8], Size) fails E,
+  summary: [u8],
+  count: Size,
+) fails E {
+  restore(edit state, summary, count)
+}
+
+fn show_record<State, E>(
+  edit state: State,
+  replay: fn(edit State, [u8], Size) fails E,
+  record: [u8],
+  number: Size,
+) fails E {
+  replay(edit state, record, number)
+}
+
 // What a reading hands over: the records from number `first` up to `next`, after any summary of
 // those before. It's filled in as a recovery's state is, from the start of the log.
 type Missed { first: Size, next: Size = 0, summary: List<u8>? = none, records: List<List<u8>> = [] }
+  claim @records.size == max(@next - @first, 0)
 
 fn Missed.restore(edit self, summary: [u8], count: Size) {
+  require @next == 0 and @summary is none
+
+  claim (@summary is not none) == (old @first < count) and @next == count
+  claim if @summary is some(kept) {
+    kept == summary and @first == count
+  } else {
+    @first == old @first
+  }
+
   @next = count
   if @first < count {
     @first = count
@@ -59,6 +120,11 @@ fn Missed.restore(edit self, summary: [u8], count: Size) {
 }
 
 fn Missed.replay(edit self, record: [u8]) {
+  // A record that was asked for is kept under its own number, and no other changes its number.
+  claim if old @next >= @first { @records.get(old @next - @first) == record }
+  claim (old @records).is_prefix_of(@records) and @next == old @next + 1
+  claim @first == old @first and @summary == old @summary
+
   if @next >= @first { @records.push(record) }
   @next += 1
 }

@@ -51,6 +51,9 @@ pub type Night {
   claim every method { summarized(@flushed) >= summarized(old @flushed) }
   claim every method except [replace_file] { checkpoint(@flushed) == checkpoint(old @flushed) }
 
+  // The safe bytes stay put for a reading, whose turn keeps the file from being replaced.
+  claim every method except [replace_file] { (old @flushed).is_prefix_of(@flushed) }
+
   claim if @leader is none {
     @batch is none
   } else {
@@ -165,6 +168,23 @@ pub fn Night.replace_file(edit self, summary: [u8]) {
 pub fn Night.end_checkpoint(edit self) {
   @covered = none
   @queue.unpause()
+}
+
+// Returns what a reading covers, as `Log.safe_records` does. The reading is proved to find there
+// just what a recovery would, and it numbers those records on from the summary's count.
+pub fn Night.safe_records(self) -> (Size, Tail) {
+  require @queue.phase is not :stopped(_)
+
+  // They're all the safe ones that the summary doesn't cover, under the numbers that `add` gave.
+  spec bytes = @flushed[..@queue.safe_size]
+  claim result.0 == @queue.safe and result.1.size == bytes.size and not is_damaged(bytes)
+  claim replayed(bytes).records == @logged[summarized(bytes)..result.0]
+
+  // No cut can take back a roll that a screen has shown.
+  claim every number in 0..result.0 { @comes_back(number) }
+
+  proof safe_records_come_back(self)
+  (@queue.safe, @queue.safe_tail())
 }
 
 // Whether a recovery accepts the disk, and either its summary covers this record or it finds the
