@@ -1,5 +1,5 @@
 # lanelog
-A write-ahead log that lets forty bowling lanes recover every acknowledged roll after a power cut. Each thread appends a record, which is any bytes, and waits until it's safe. Those that wait together share one flush. Recovery replays the records in order, and truncates the log at the first bad or unfinished one. A checkpoint replaces the old records with a summary of your own, while the lanes bowl on. A simulated disk comes with it.
+A write-ahead log that lets forty bowling lanes recover every acknowledged roll after a power cut. Each thread appends a record, which is any bytes, and waits until it's safe. Those that wait together share one flush. Recovery replays the records in order, and truncates the log at the first bad or unfinished one. A checkpoint replaces the old records with a summary of your own, while the lanes bowl on, and a score screen can catch up from the open log. A simulated disk comes with it.
 
 ## Using it
 Add the package with `stet add PATH/TO/THIS/FOLDER alley/lanelog`, and put the line `  may use tasks` under its entry in your package.stet.
@@ -36,6 +36,7 @@ fn main() {
 | `recover(edit state, restore, replay, gather_time = 500us)` | Opens any log. If there's a summary, it first calls `restore` with that and its count, which is also the log's `summarized`. If the summary has changed, it fails with `:damaged_summary` and changes nothing. |
 | `append(record)` | Waits until the record is safe, and returns how many records were ever logged before it. |
 | `checkpoint(state, restore, replay, summarize)` | Calls `restore` and `replay` as a recovery would, and puts what `summarize` returns in place of all that. Returns the summary's count once it's safe. It fails with `:busy` if another is under way. |
+| `read_from(first, edit state, restore, replay)` | Calls `replay` with each safe record from number `first` on, and its number. If a summary already stands for that record, it calls `restore` with the summary and its count, and carries on from there. Returns the number to ask for next time. If `first` is beyond the number just after the last safe record, it fails with `TooFarAhead`. |
 | `Wal.flushes()` | Counts the flushes that appends have shared. |
 | `Platter.cut_power_after(calls)` | Has the simulated power fail in the middle of a later call of the disk. |
 | `Platter.cut_power(seed)` | Cuts it now, and returns the bytes of the log's file that survive. What wasn't flushed may be kept, lost, torn or garbled. |
@@ -43,9 +44,9 @@ fn main() {
 
 **If `append` fails, the record may still come back,** so don't append it again until a recovery has shown that it's missing. After `:disk_failed`, open the log again.
 
-**Keep only one log open on a disk, and call `append` and `checkpoint` inside the `Storage` that it was opened in.**
+**Keep only one log open on a disk, and call `append`, `checkpoint` and `read_from` inside the `Storage` that it was opened in.** Let its checkpoints and readings return before you open it again.
 
-The format is described at the top of fragments.stet and head.stet, the batching at the top of commit_queue.stet, and checkpoints at the top of checkpoints.stet.
+The format is described at the top of fragments.stet and head.stet, the batching at the top of commit_queue.stet, checkpoints at the top of checkpoints.stet, and readings at the top of readings.stet and turns.stet.
 
 In the demo, a checkpoint is taken and the fuses blow mid-game, and the lanes recover their scores and play on:
 
@@ -87,6 +88,53 @@ fn main() {
 
 Appends only wait after `summarize` has returned, while the summary and the later records go to a new file, which takes two flushes. That file is at most about 5 KB larger than a fresh log of them would be. If your code fails, panics or is canceled, nothing changes. If the disk fails, or the checkpoint finds a safe record or summary damaged, it fails with `:disk_failed` and the log stops. **A checkpoint that fails after your answer may still come back.**
 
+## Catching up
+A screen asks for the records from the first one that it missed. Any number of threads may do that while the others append.
+
+```stet
+import alley/lanelog { Wal }
+import alley/lanelog/simulated_disk { Drive, Platter, SimulatedDisk }
+import alley/lanelog/storage { Storage }
+
+type Screen { pins: u64 = 0, next: Size = 0 }
+
+// A summary takes the place of all that the screen has shown so far.
+fn Screen.restore(edit self, summary: [u8], count: Size) {
+  @pins = summary.load_le64(0)
+  @next = count
+}
+
+// The screen keeps its own place, so a reading that ends early never makes it count a roll twice.
+fn Screen.show(edit self, roll: [u8], number: Size) {
+  @pins += roll[0]
+  @next = number + 1
+}
+
+fn Screen.catch_up(edit self) {
+  next = lanelog.read_from(@next, edit self, Screen.restore, Screen.show)
+  Console.print("{@pins} pins from {next} rolls")
+}
+
+fn main() {
+  with Platter = SimulatedDisk.new([]), Storage = Drive { flush_time: 1ms } {
+    with Wal = lanelog.open(_ => {}) {
+      var screen = Screen {}
+      _ = lanelog.append([7])
+      screen.catch_up()  // 7 pins from 1 rolls
+
+      // The screen is switched off for these.
+      _ = lanelog.append([2])
+      _ = lanelog.append([9])
+      screen.catch_up()  // 18 pins from 3 rolls
+    }
+  }
+}
+```
+
+A reading copies all that it will hand over before it calls your code, so **it needs memory for the records that it has missed.** However long your code then takes, no lane, checkpoint or other reading waits for it, and it may use the log itself. A checkpoint and a reading only wait for each other's work on the disk.
+
+If your code fails, panics or is canceled, only that reading ends. If the disk fails, or the reading finds a safe record or summary damaged, it hands over nothing, fails with `:disk_failed` and stops the log. A stopped log refuses every reading.
+
 ## A disk of your own
 Provide the port in storage.stet, which says just what each call promises. It takes two files in one folder: the log's, which has to exist even if it's empty, and a spare that only a checkpoint makes. A provider from before there were checkpoints needs the calls after the first row.
 
@@ -99,7 +147,7 @@ Provide the port in storage.stet, which says just what each call promises. It ta
 | `remove_spare` | `unlink` it, or answer `:missing` |
 | `flush_folder` | `fsync` the folder |
 
-**A checkpoint calls `size` and `read` while an append may be writing or flushing,** so the calls mustn't share a position in the file. Otherwise the log makes one at a time.
+**A checkpoint and any number of readings may call `size` and `read` at once, and while an append is writing or flushing,** so the calls mustn't share a position in the file, or a buffer. Otherwise the log makes one at a time.
 
 ## Limits
 - **Opening wipes a disk that was never a log.** It can't tell one from a log whose first write was torn, so it truncates it to nothing, and only `recovery.dropped_bytes` shows that. Check the path before you open it.
@@ -120,6 +168,8 @@ On four quiet cores that takes about 4 s and 15,000 flushes, which is one for ea
 The peak is 46 MB. Of that, 34 MB is the log's 17 MB twice over, on the simulated disk and in what `cut_power` returns. The log itself holds only the records that are waiting for a flush.
 
 In test/checkpointed_night.stet, the same lanes log as many rolls with a checkpoint every 100 ms. That takes about as long, and leaves 4,867 bytes on the disk. A summary is held whole in memory, twice over while it's being saved.
+
+A reading goes through the whole file, as a recovery does, unless there's nothing new. So checkpoints keep readings quick too. In test/watched_night.stet, a new screen catches up on 600,000 rolls in about 45 ms, and one that reads every 10 ms slows the lanes by about a tenth on four cores.
 
 ## What's proved
 format.stet defines the bytes that records and summaries become, and what a recovery finds in any bytes. The code is proved against that definition, and the rules are proved of the definition.
@@ -144,6 +194,13 @@ format.stet defines the bytes that records and summaries become, and what a reco
 - The new file is that head, and then all of the old one after those records. It's flushed before it's renamed, and the folder is flushed before the lanes go on or the call returns. Once it has the disk, it lets the lanes go on or stops the log.
 - If it leads the records that waited, it only calls them safe once they've been written and flushed.
 
+**Reading** (readings.stet, turns.stet)
+- A reading's only calls of the disk are `size` and `read`, so it changes nothing there. It only reads bytes that were safe once its turn had begun, and only during that turn, which has ended by the time it returns or fails.
+- A checkpoint doesn't pause the lanes to replace the file until it's told that no reading has a turn, and no reading gets one until that checkpoint ends. A reading that's waiting goes before the next checkpoint. That the waits do end is only tested.
+- Before it hands anything over, it has found every safe record that no summary covers, just as a recovery of the safe bytes would. Each step of its copy keeps a record under its own number if it was asked for, and the summary just if that stands for the number asked for. Passing what it finds to those steps is only tested.
+- If it succeeds, it has handed over all of its copy, once each and in order, with any summary first, and returns the number after the last. Or else it was asked for the number just after the last safe record, and returns that. It never hands over anything for a higher one. Which error it fails with is only tested.
+- If its copy fails with `:disk_failed`, the log has stopped. A copy that succeeds has neither paused nor stopped it.
+
 **The format** (proofs/round_trip.stet, proofs/damage.stet, proofs/heads.stet)
 - Reading undoes writing. Records that are written after any recovery come back after just those that it found, and its truncation loses none.
 - No bytes that a cut leaves after the flushed ones can lose, change or move a flushed record.
@@ -152,18 +209,20 @@ format.stet defines the bytes that records and summaries become, and what a reco
 
 **All together, in a model** (proofs/night.stet)
 - From any disk that can be opened, and in any order of the lanes' and a checkpoint's calls, every acknowledged record is either below the checkpoint's count or comes back intact at the position that it was given, whatever a cut leaves after the flushed bytes. The count never goes down, and only covers safe records.
-- The model runs the real queue and the real sealing, and takes a rename as one step. It's written to follow the claims of `recover`, `append` and `checkpoint`, but nothing proves that it does.
+- Unless the log has stopped, the safe bytes hold every safe record that the summary doesn't cover, under the number that it was given, and no cut can lose one. Only replacing the file changes those bytes.
+- The model runs the real queue and the real sealing, and takes a rename as one step. It's written to follow the claims of `recover`, `append`, `checkpoint` and `read_from`, but nothing proves that it does.
 
-The proofs assume that the disk keeps the promises in storage.stet, that only this log changes it, that the runtime's lock works, and that the program's closures don't use the log or its disk. Those about `open`, `recover` and `checkpoint` are checked for the closures that this project passes.
+The proofs assume that the disk keeps the promises in storage.stet, that only this log changes it, that the runtime's lock works, and that the program's closures don't use the log or its disk. A reading's closures that do use the log are only tested. The proofs about `open`, `recover`, `checkpoint` and `read_from` are checked for the closures that this project passes.
 
 ## What's only tested
-That real threads keep the rules in NOTES.md from end to end is tested. So is that no lane waits forever, how long a timekeeper waits, that busy lanes share flushes, what a cancel, a panic or a limit does, which failures of a checkpoint stop the log, how its whole file compares in size with a fresh log, and the simulated disk.
+That real threads keep the rules in NOTES.md from end to end is tested. So is that no lane waits forever, how long a timekeeper waits, that busy lanes share flushes, what a cancel, a panic or a limit does, which failures of a checkpoint or a reading stop the log, how its whole file compares in size with a fresh log, and the simulated disk.
 - The format is compared with a plain version, and a sample log is cut short and damaged at every byte. Whole blocks are also lost, repeated, swapped and blanked.
 - A head is damaged at every byte and every sector.
 - The simulated disk is compared with a plain version, its renames are checked by examples, and its flushes are timed on the real clock.
 - On a disk that writes wherever it's told to, a log meets a second log, the wrong disk and a disk that's been cut short.
-- The power is cut at each call of the disk, with and without checkpoints, and again during the next recovery or the appends after it.
+- The power is cut at each call of the disk, with and without checkpoints and readings, and again during the next recovery or the appends after it.
 - Lanes and checkpoints run in simulated orders with disk faults, deadlines and panics, and on real threads at full size. A timekeeper is stopped at each of its steps.
+- Readings join them in simulated orders with disk faults, and on real threads. They're tried from every number of generated logs, and are canceled or panic at chosen moments.
 
 ## What's checked at run time
-Sums of sizes, the positions that sealing uses, that a lane only asks about a record that was added, that a batch is only taken while there's a leader or the log has stopped, that a checkpoint only takes the disk while the queue is paused and has no leader, and that it leaves the log's end at the same place in a block.
+Sums of sizes, the positions that sealing uses, that a lane only asks about a record that was added, that a batch is only taken while there's a leader or the log has stopped, that a checkpoint only takes the disk while the queue is paused and has no leader, that it leaves the log's end at the same place in a block, and that a reading meets a summary before any record.
