@@ -174,45 +174,56 @@ A reading goes through the whole file, as a recovery does, unless there's nothin
 ## What's proved
 format.stet defines the bytes that records and summaries become, and what a recovery finds in any bytes. The code is proved against that definition, and the rules are proved of the definition.
 
+Below, a record is *safe* once the log counts it as flushed. A *batch* is the records that share a flush, and its *leader* is the caller that writes and flushes it. A *head* is the start of a checkpointed file, which holds the summary and its count.
+
 **Appending** (lanelog.stet, commit_queue.stet)
-- `append` only returns if the queue has said that its record is safe, or it has finished a batch itself. It finishes at most one, and only once the disk has confirmed a write of just that batch's records, in the log's format, and then a flush.
+- `append` only succeeds if its record is safe, or it has led a batch itself. It leads at most one, whose records only become safe once the disk has confirmed a write of just those records, and then a flush.
 - It only writes where the disk has just said that it ends.
-- A batch holds every record that was added since the last one, in order, including its leader's own. Only the end of a batch makes records safe, and not those that were added after it was taken. There's one leader at a time, none starts while a checkpoint has paused the queue, and once the log has stopped, the queue calls nothing more safe.
-- Each of the log's locked steps does just what the queue's does, except that a stopped log refuses to add a record.
-- A lane that's told to lead finishes its batch or stops the log, and makes the call that wakes the others. One that's told to keep time ends the gathering, or sees that it has ended, and asks for its next step. These say what a lane has done by the time it returns. That it does return, and that the wake reaches every lane, is only tested.
-- Short of a panic or a limit, `append` only stops the log after one of its calls of the disk has gone wrong, or the disk doesn't end where the log does. It only fails with `:disk_failed` then, or if the log has stopped. It only fails with `:canceled` if it was told that its task is canceled, or one of its waits was cut short.
+- A batch holds every record that was added since the last one, in order, including its leader's own. A record only becomes safe when its own batch ends.
+- There's one leader at a time. None starts while a checkpoint has paused the lanes, and nothing more becomes safe once the log has stopped.
+- By the time a leader returns, it has finished its batch or stopped the log, and has signaled the other lanes to wake. A lane that puts off a flush for others to join doesn't return while it's still put off.
+- `append` only stops the log if one of its calls of the disk has gone wrong, or the disk doesn't end where the log does. It only fails with `:disk_failed` then, or if the log has stopped. It only fails with `:canceled` if its task is canceled, or one of its waits was cut short.
 
 **Recovering** (lanelog.stet, fragments.stet, head.stet)
-- If `recover` succeeds, it has found just the summary, the count and the records that the format does, and the log carries on after the last of them, and numbers on from there. It truncates exactly there, and nowhere else. The last step, which passes them to `restore` and `replay`, is only tested.
-- It fails on a damaged summary, and `open`, which calls it, fails on any checkpoint. Neither has then truncated or removed anything. A summary is only handed over once the folder has been flushed, and a recovery that succeeds has removed any spare file.
-- It flushes before it reads, never reads past the end, and never writes. It doesn't truncate after a read that failed or came up short, and doesn't succeed with a truncation unflushed.
-- Whatever the disk holds, `recover` only fails if a call of the disk goes wrong, the summary is damaged, or `restore` or `replay` fails. The parser of a fragment can't panic. That the rest doesn't is only tested.
+- If `recover` succeeds, it has found just the summary, the count and the records that the format defines. It truncates after the last of them and nowhere else, and the log writes and numbers on from there. Passing them to your `restore` and `replay` is only tested.
+- It fails on a damaged summary, and truncates and removes nothing then.
+- `open` fails on any checkpoint, and also truncates and removes nothing. That it otherwise does what `recover` does is only tested.
+- `recover` flushes the file before it reads, and the folder before it hands over a summary. If it succeeds, it has flushed any truncation and removed any spare file.
+- It never writes, never reads past the end, and doesn't truncate after a read that failed or came up short.
+- Whatever the disk holds, it only fails if a call of the disk goes wrong, the summary is damaged, or `restore` or `replay` fails.
 
 **Taking a checkpoint** (checkpoints.stet)
-- It's refused if the log has stopped or another is under way, and the queue is then left as it was. One that has begun is ended by the time it returns or fails.
-- The count that it saves and returns is the number of records that were safe when it began. Before it replaces the file, it has found that many, just as a recovery of the safe bytes would. Passing them to the program, and the program's answer to the new head, is only tested.
-- The new file is that head, and then all of the old one after those records. It's flushed before it's renamed, and the folder is flushed before the lanes go on or the call returns. Once it has the disk, it lets the lanes go on or stops the log.
-- If it leads the records that waited, it only calls them safe once they've been written and flushed.
+- It's refused if the log has stopped or another is under way, and that doesn't disturb the lanes. Once it has returned or failed, it no longer counts as under way.
+- The count that it saves and returns is the number of records that were safe when it began. Before it replaces the file, it has accounted for all of them, just as a recovery would. Passing them to your code, and your summary to the new head, is only tested.
+- The new file is that head, and then all of the old file after those records. It's flushed before it's renamed, and the folder is flushed before the lanes go on or the call succeeds. Once it starts on the new file, it either lets the lanes go on or stops the log.
+- If it leads the records that waited for it, it writes and flushes their batch before they become safe. That it makes no later batch safe as well is only tested.
 
 **Reading** (readings.stet, turns.stet)
-- A reading's only calls of the disk are `size` and `read`, so it changes nothing there. It only reads bytes that were safe once its turn had begun, and only during that turn, which has ended by the time it returns or fails.
-- A checkpoint doesn't pause the lanes to replace the file until it's told that no reading has a turn, and no reading gets one until that checkpoint ends. A reading that's waiting goes before the next checkpoint. That the waits do end is only tested.
-- Before it hands anything over, it has found every safe record that no summary covers, just as a recovery of the safe bytes would. Each step of its copy keeps a record under its own number if it was asked for, and the summary just if that stands for the number asked for. Passing what it finds to those steps is only tested.
-- If it succeeds, it has handed over all of its copy, once each and in order, with any summary first, and returns the number after the last. Or else it was asked for the number just after the last safe record, and returns that. It never hands over anything for a higher one. Which error it fails with is only tested.
-- If its copy fails with `:disk_failed`, the log has stopped. A copy that succeeds has neither paused nor stopped it.
+- A reading changes nothing on the disk, since its only calls there are `size` and `read`.
+- While it copies, it only reads safe bytes, and no checkpoint replaces the file. A checkpoint waits for that copying before it pauses the lanes, and a reading that's waiting goes before the next checkpoint.
+- Before it hands anything over, it has found any summary and every safe record after it, just as a recovery would.
+- If it succeeds, it has handed over all of its copy, once each and in order, with any summary first. **That the copy holds just what you asked for, under the right numbers, is only tested.** So is the number that it returns.
+- It hands over nothing for a number beyond the last safe record. It only succeeds then for the very next number, and returns that.
+- If its copying fails with `:disk_failed`, the log has stopped. Copying that succeeds has neither paused the lanes nor stopped the log.
 
 **The format** (proofs/round_trip.stet, proofs/damage.stet, proofs/heads.stet)
-- Reading undoes writing. Records that are written after any recovery come back after just those that it found, and its truncation loses none.
-- No bytes that a cut leaves after the flushed ones can lose, change or move a flushed record.
+- A recovery finds the records that were written. Those that are written after any recovery come back after just those that it found, and its truncation loses none.
+- No bytes that a cut leaves after the flushed ones can lose, change or move a flushed record or summary.
 - A record that's cut short at any byte isn't returned. Nor is one with a single changed byte, or anything after it, unless that byte is part of a fragment's size. That case and wider damage are only tested.
-- A checkpoint's new file gives back its summary, its count and just the later records, and no torn tail changes that. Its head adds less than 4,667 bytes to the summary. If any one byte of the head changes, the disk is refused. Wider damage is only tested.
+- A checkpoint's new file gives back its summary, its count and just the later records. Its head adds less than 4,667 bytes to the summary. If any one byte of the head changes, the disk is refused. Wider damage is only tested.
 
 **All together, in a model** (proofs/night.stet)
-- From any disk that can be opened, and in any order of the lanes' and a checkpoint's calls, every acknowledged record is either below the checkpoint's count or comes back intact at the position that it was given, whatever a cut leaves after the flushed bytes. The count never goes down, and only covers safe records.
-- Unless the log has stopped, the safe bytes hold every safe record that the summary doesn't cover, under the number that it was given, and no cut can lose one. Only replacing the file changes those bytes.
-- The model runs the real queue and the real sealing, and takes a rename as one step. It's written to follow the claims of `recover`, `append`, `checkpoint` and `read_from`, but nothing proves that it does.
 
-The proofs assume that the disk keeps the promises in storage.stet, that only this log changes it, that the runtime's lock works, and that the program's closures don't use the log or its disk. A reading's closures that do use the log are only tested. The proofs about `open`, `recover`, `checkpoint` and `read_from` are checked for the closures that this project passes.
+The model follows one log from a recovery to the next power cut, with its calls in any order. It runs the real code for batches and checksums, and takes a rename as one step. Nothing proves that `recover`, `append`, `checkpoint` and `read_from` behave as it does.
+- From any disk that can be opened, every acknowledged record is either covered by the summary or comes back intact under its own number, whatever a cut leaves after the flushed bytes. The summary's count never goes down, and only covers safe records.
+- Unless the log has stopped, the bytes that a reading would copy from hold every safe record that the summary doesn't cover, under its own number, and no cut can lose one. Only replacing the file changes those bytes.
+
+**What these proofs leave out**
+- They don't say that a call ever returns. That each wait ends is only tested.
+- They don't say that a checkpoint or a reading succeeds when it should, or which error it fails with. That's only tested.
+- They say nothing of how a call ends if a panic or a limit stops it. Only the parser of a fragment is proved never to panic.
+- They assume that the disk keeps the promises in storage.stet, that the runtime's lock works, and that your closures don't use the log or its disk. A reading's closures that do use the log are only tested. The proofs about `open`, `recover`, `checkpoint` and `read_from` are checked for the closures that this project passes.
+- They assume that only one log changes the disk. **An append may still be writing after its log has stopped,** so let every append return before you open the log again. Otherwise acknowledged records can be lost, as REVIEWS.md shows.
 
 ## What's only tested
 That real threads keep the rules in NOTES.md from end to end is tested. So is that no lane waits forever, how long a timekeeper waits, that busy lanes share flushes, what a cancel, a panic or a limit does, which failures of a checkpoint or a reading stop the log, how its whole file compares in size with a fresh log, and the simulated disk.
