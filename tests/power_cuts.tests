@@ -6,6 +6,7 @@ import lanelog { Wal }
 import tasks
 import ../simulated_disk { Drive, Files, Platter, SimulatedDisk }
 import ../storage { Storage }
+import ./history { History }
 
 // One stretch of play, from a recovery to the next cut.
 data Session {
@@ -36,27 +37,6 @@ fn bowl(session: Session, lane: Int) -> List<Size> {
   }
 
   numbers
-}
-
-// Every record since the log began. Its summary leaves nothing out, so that the rules can be
-// checked just as they are with no checkpoint.
-data History { records: List<List<u8>> = [], summarized: Size = 0 }
-
-fn History.restore(edit self, summary: [u8], count: Size) {
-  var rest = summary
-  while rest.le16(0) is some(size) {
-    @records.push(rest[2..2 + size])
-    rest = rest[2 + size..]
-  }
-
-  expect @records.size == count
-  @summarized = count
-}
-
-fn History.replay(edit self, record: [u8]) { @records.push(record) }
-
-fn History.summary(self) -> List<u8> {
-  @records.flat_map(record => concat([u16(record.size).le_bytes(), record]))
 }
 
 // Returns the counts of the checkpoints that were said to be safe.
@@ -95,17 +75,6 @@ fn watch(session: Session) -> List<List<u8>> {
   }
 
   screen.records
-}
-
-fn History.skip_to(edit self, summary: [u8], count: Size) {
-  seen = @records.take()
-  @restore(summary, count)
-  expect count > seen.size and @records[..seen.size] == seen[..]
-}
-
-fn History.show(edit self, record: [u8], number: Size) {
-  expect number == @records.size
-  @replay(record)
 }
 
 // The numbers that each lane was given, the counts that checkpoints returned, and the records that

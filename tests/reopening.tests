@@ -1,9 +1,11 @@
 // Opens the log again after disk trouble, with the power still on, and only then cuts it.
 
 import lanelog { Recovery, Wal }
-import ./files { OwnFiles, disk_with }
-import ./handed { checkpoint, open, recover, rolls, summary_and }
+import ../plain { RecordSize, image_of }
 import ../storage { Storage }
+import ./files { OwnFiles, disk_with }
+import ./handed { checkpoint, open, recover, summary_and }
+import ./history { History }
 
 with Fs, Disk, FileInfo, FileControl = disk_with([]), Storage = OwnFiles {}
 
@@ -47,4 +49,83 @@ test "nor does one after a checkpoint" {
 
   Disk.restart(0)
   expect recover().1 == expected
+}
+
+type Few = Int where 0 <= it <= 12
+type Gaps = List<Few> where it.size <= 4
+
+// A stretch of play in which every flush fails after so many, and so do some other changes.
+data Trouble { record_size: RecordSize, good_flushes: Few, good_changes: Gaps }
+
+type Troubles = List<Trouble> where it.size <= 3
+
+// Each acknowledged record, by its number.
+type Told = Map<Size, List<u8>>
+
+fn append_and_note(edit told: Told, size: Size) {
+  record = concat([roll(told.size), List.filled(size, u8(5))])
+  number = lanelog.append(record)
+  expect not told.has(number)
+  told[number] = record
+}
+
+fn play_through(edit told: Told, trouble: Trouble) {
+  Disk.syncs_before_failure = trouble.good_flushes
+  Disk.failing_changes = trouble.good_changes.map(count => Int(count))
+  {
+    with Wal = open() {
+      append_and_note(edit told, trouble.record_size)
+      append_and_note(edit told, 5000)
+      _ = lanelog.checkpoint(History {}, History.restore, History.replay, History.summary)
+      append_and_note(edit told, 5000)
+    }
+  } catch :disk_failed(_) {}
+
+  Disk.syncs_before_failure = none
+  Disk.failing_changes = []
+}
+
+// Logs one more record, cuts the power, and expects all that were acknowledged to come back.
+fn expect_safe_from_here(edit told: Told, take log: lanelog.Log, seed: Int) {
+  with Wal = log { append_and_note(edit told, 0) }
+  Disk.restart(seed)
+
+  var history = History {}
+  _ = lanelog.recover(edit history, History.restore, History.replay)
+  for number, record in told { expect history.records.get(number) == record }
+}
+
+test "whatever failed before the log was opened again, every acknowledged roll comes back" (
+  troubles: Troubles,
+  seed: u8,
+) {
+  var told = Told()
+  for trouble in troubles { play_through(edit told, trouble) }
+  expect_safe_from_here(edit told, open(), seed)
+}
+
+test "so it does if the disk refused every change from any moment on" {
+  var told = Told()
+  good_changes: Gaps = [each(0..=12), 0, 0, 0]
+  play_through(edit told, Trouble { record_size: 0, good_flushes: 12, good_changes })
+  expect_safe_from_here(edit told, open(), 0)
+}
+
+test "so it does if a program was killed before its flush, and the next opening's flush failed" {
+  expect Storage.write(0, image_of([List.filled(5000, 5)]).bytes) is :done
+  Disk.failing_syncs = 1
+  expect open() fails :disk_failed(_)
+
+  var told = Told()
+  expect_safe_from_here(edit told, open(), 0)
+}
+
+test "so it does if any flush failed, and the disk was full when the log was opened again" {
+  var told = Told()
+  play_through(edit told, Trouble { record_size: 0, good_flushes: each(0..=12), good_changes: [] })
+
+  Disk.fullness = :full
+  log = open()
+  Disk.fullness = :not_full
+  expect_safe_from_here(edit told, log, 0)
 }
