@@ -20,12 +20,15 @@ The limits that the owner has settled are in README.md.
 12. Every roll that a reading hands me is safe, and has the number that its append returns.
 13. A reading hands me, in order, every roll from the number that I ask for on that was acknowledged before the call. I only get a summary in place of some if it already stands for the one that I ask for, and then it comes first.
 14. Reading changes nothing on the disk.
+15. If I do as README.md says, a roll that's acknowledged after I open the log again is as safe as any other, whatever stopped the log before.
+16. Opening the log again never gives out the number of an undamaged, acknowledged roll.
 
 ## Other rules
 - A record or a summary may be empty, and has no limit on its size. An empty summary differs from none.
 - The padding before a record counts as part of it, so damage there ends the log too.
 - If `restore` or `replay` fails, opening fails in the same way, and truncates and removes nothing.
 - One failed call of the disk fails every append that's waiting, and all later ones, until the log is opened again. So does a disk that doesn't end where the log does, and a panic or a limit that stops an append once it's been told to lead a flush.
+- If a batch's flush fails, the log tries to cut that batch off the file before anyone is told.
 - An append that's already canceled adds nothing. One that's canceled while it waits fails with `:canceled`, and its record goes out with the next flush.
 - If the first append of a batch is canceled while the others gather, the batch is flushed at once, and that append may succeed. If a panic or a limit stops it then, one of the others flushes the batch.
 - An append that's flushing for the others carries on for up to 5 s past its own cancel or deadline. If the disk takes longer still, the log stops.

@@ -222,6 +222,11 @@ fn rearrange(new_head: [u8], covered: Tail, waits: Waits) fails Error {
       and checksum == batch.written().checksum
   }
 
+  claim before Wal.stop { not flush_has_failed() or Storage.truncate called }
+  claim before Storage.truncate(size) {
+    flush_has_failed() and last Wal.take_batch returned batch and size == batch.at
+  }
+
   // The lanes are paused last, so that they never wait for a reading.
   if not bar_readings(waits) or not pause_lanes(waits) { fail :canceled }
   end = Wal.paused_tail()

@@ -132,6 +132,8 @@ spec fn folder_has_worked() -> Bool {
     and every Storage.flush_folder() returned answer { answer is :done }
 }
 
+spec fn flush_has_failed() -> Bool { last Storage.flush() returned answer and answer is not :done }
+
 // Whether the disk has said that it ends somewhere other than where the leader's batch goes.
 spec fn disk_ends_elsewhere() -> Bool {
   last Wal.take_batch returned batch and last Storage.size() returned :ok(size) and size != batch.at
@@ -428,7 +430,12 @@ pub fn append(record: [u8]) -> Size fails Error uses Wal, storage.Storage, tasks
 
   // It writes where the disk says that it ends, so it overwrites nothing and leaves no gap.
   claim before Storage.write(at, _) { last Storage.size() returned answer and answer == :ok(at) }
-  claim Storage.truncate never called
+
+  // It tries to cut off a batch whose flush has failed, before it stops the log, and nothing else.
+  claim before Wal.stop { not flush_has_failed() or Storage.truncate called }
+  claim before Storage.truncate(size) {
+    flush_has_failed() and last Wal.take_batch returned batch and size == batch.at
+  }
 
   // It only blames the disk, or stops the log, if the disk has let down this call or another.
   claim if fails :disk_failed(_) {
@@ -526,7 +533,13 @@ fn commit_batch() fails Error {
   if disk_size() != at { fail :disk_failed(ends_elsewhere) }
 
   write(at, sealed.bytes)
-  flush()
+  flush() catch e {
+    // These bytes may read back though no flush will ever save them, so a recovery mustn't build on
+    // them. The log stops for the flush's failure, whether or not they can be cut off.
+    truncate(at) catch _ {}
+    fail e
+  }
+
   Wal.finish_batch(sealed.checksum)
 }
 

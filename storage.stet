@@ -24,7 +24,8 @@ pub port Storage {
   truncate(size: Size) keeps within forever -> done | failed(Text)
 
   // `:done` promises that every change made to the file before the call will survive a power cut,
-  // including any that an earlier flush failed to save.
+  // apart from any that an earlier flush failed to save. Those may read back and yet be lost, along
+  // with whatever is written near them, until the file is truncated to before them.
   flush() keeps within forever -> done | failed(Text)
 
   // Makes an empty spare file, in place of any that's there.
