@@ -52,6 +52,11 @@ In the demo, a checkpoint is taken and the fuses blow mid-game, and the lanes re
 
     stet build demo/main.stet -o tmp/demo && tmp/demo
 
+## Opening it again
+After a failed flush, a file may have bytes that read back but that no later flush will save, and a power cut would lose every roll after them. So the log cuts off a batch whose flush fails. In case it couldn't, or the program was killed first, **each opening copies the log to a new file,** which takes the old one's place.
+
+If the disk is full, or won't take the copy for any other reason, the log still opens in its old file, and its `is_in_new_file` is false. See Limits for what to do then.
+
 ## Checkpoints
 Give the log a state to start from, and say how to restore it from a summary, replay a record into it and summarize it. Any thread may do that while the others append.
 
@@ -136,12 +141,12 @@ A reading copies all that it will hand over before it calls your code, so **it n
 If your code fails, panics or is canceled, only that reading ends. If the disk fails, or the reading finds a safe record or summary damaged, it hands over nothing, fails with `:disk_failed` and stops the log. A stopped log refuses every reading.
 
 ## A disk of your own
-Provide the port in storage.stet, which says just what each call promises. It takes two files in one folder: the log's, which has to exist even if it's empty, and a spare that only a checkpoint makes. A provider from before there were checkpoints needs the calls after the first row.
+Provide the port in storage.stet, which says just what each call promises. It takes two files in one folder: the log's, which has to exist even if it's empty, and a spare that replaces it at each opening and checkpoint. A provider from before there were checkpoints needs the calls after the first row.
 
 | Call | On a file system |
 |-|-|
 | `size`, `read`, `write`, `truncate`, `flush` | `fstat`, `pread`, `pwrite`, `ftruncate` and `fsync`, on the log's file |
-| `create_spare` | Create the spare file, or empty it |
+| `create_spare` | Create the spare file, with the permissions that the log should have, or empty it |
 | `write_spare`, `flush_spare` | `pwrite` and `fsync`, on the spare file |
 | `promote_spare` | `rename` it over the log's file, and use it as the log's from then on. A cut has to leave one or the other under that name |
 | `remove_spare` | `unlink` it, or answer `:missing` |
@@ -154,6 +159,7 @@ Provide the port in storage.stet, which says just what each call promises. It ta
 - **Flushed records that go bad are taken for a torn tail.** Recovery truncates at the first bad record, even if good ones follow.
 - **A checkpoint is known by two marks,** at bytes 0 and 4,096 of the file. If damage destroys both, the disk looks as if it was never a log, and is wiped. A version of this package from before there were checkpoints wipes such a log too.
 - **A power cut mustn't hurt flushed bytes,** even those that share a sector with unflushed ones, since a flush carries on in the block where the last one ended.
+- **With no room for a copy, opening can't make up for every failed flush.** Unsaved bytes stay in the file if the program was killed just as its flush failed, the disk refused the cut too, the flushing lane was stopped or 5 s past a cancel or its deadline, or the flush was an opening's own. Later rolls could then be lost in a power cut. So if `is_in_new_file` is false, and a flush may have failed since the machine started, make room and open the log again before you append.
 - **A log isn't tied to its disk.** It writes to whichever `Storage` is nearest, and stops if that doesn't end where the log does. It can't tell apart two disks of the same size, such as two empty ones, or notice a second log that writes at the same moment.
 - **The checksum is no defense against an attacker.** It has 64 bits, so random damage has about one chance in 2^64 of passing. But a record can be crafted so that it passes after some chosen damage, even one flipped bit in its size.
 - **One lane's panic or limit can stop the log for all.** It does if that lane has been told to lead a flush, even before it has written anything. Nothing that was acknowledged is lost, but the log has to be opened again.
@@ -163,9 +169,9 @@ In bench/busy_night.stet, forty threads log 600,000 rolls with flushes of 0.1 ms
 
     stet build bench/busy_night.stet -o tmp/busy_night && tmp/busy_night
 
-On four quiet cores that takes about 4 s and 15,000 flushes, which is one for each round of forty rolls. A round spends 0.11 ms on its flush, and most of the other 0.15 ms on having the operating system wake the lanes, so a crowded virtual machine can be several times slower. Recovering all 600,000 takes about 25 ms.
+On four quiet cores that takes about 4 s and 15,000 flushes, which is one for each round of forty rolls. A round spends 0.11 ms on its flush, and most of the other 0.15 ms on having the operating system wake the lanes, so a crowded virtual machine can be several times slower. Recovering all 600,000 takes about 70 ms, half of it for the copy.
 
-The peak is 46 MB. Of that, 34 MB is the log's 17 MB twice over, on the simulated disk and in what `cut_power` returns. The log itself holds only the records that are waiting for a flush.
+The peak is 46 MB. Of that, 34 MB is the log's 17 MB twice over, on the simulated disk and in what `cut_power` returns or an opening copies. The log itself holds only the records that are waiting for a flush.
 
 In test/checkpointed_night.stet, the same lanes log as many rolls with a checkpoint every 100 ms. That takes about as long, and leaves 4,867 bytes on the disk. A summary is held whole in memory, twice over while it's being saved.
 
@@ -178,18 +184,19 @@ Below, a record is *safe* once the log counts it as flushed. A *batch* is the re
 
 **Appending** (lanelog.stet, commit_queue.stet)
 - `append` only succeeds if its record is safe, or it has led a batch itself. It leads at most one, whose records only become safe once the disk has confirmed a write of just those records, and then a flush.
-- It only writes where the disk has just said that it ends.
+- It only writes where the disk has just said that it ends. If its flush fails, it asks the disk to cut off that batch before it stops the log, and it truncates nothing else.
 - A batch holds every record that was added since the last one, in order, including its leader's own. A record only becomes safe when its own batch ends.
 - There's one leader at a time. None starts while a checkpoint has paused the lanes, and nothing more becomes safe once the log has stopped.
 - By the time a leader returns, it has finished its batch or stopped the log, and has signaled the other lanes to wake. A lane that puts off a flush for others to join doesn't return while it's still put off.
 - `append` only stops the log if one of its calls of the disk has gone wrong, or the disk doesn't end where the log does. It only fails with `:disk_failed` then, or if the log has stopped. It only fails with `:canceled` if its task is canceled, or one of its waits was cut short.
 
 **Recovering** (lanelog.stet, fragments.stet, head.stet)
-- If `recover` succeeds, it has found just the summary, the count and the records that the format defines. It truncates after the last of them and nowhere else, and the log writes and numbers on from there. Passing them to your `restore` and `replay` is only tested.
-- It fails on a damaged summary, and truncates and removes nothing then.
-- `open` fails on any checkpoint, and also truncates and removes nothing. That it otherwise does what `recover` does is only tested.
-- `recover` flushes the file before it reads, and the folder before it hands over a summary. If it succeeds, it has flushed any truncation and removed any spare file.
-- It never writes, never reads past the end, and doesn't truncate after a read that failed or came up short.
+- If `recover` succeeds, it has found just the summary, the count and the records that the format defines. It keeps the bytes up to the last of them and no others, and the log writes and numbers on from there. Passing them to your `restore` and `replay` is only tested.
+- It fails on a damaged summary, and truncates, creates and removes nothing then.
+- `open` fails on any checkpoint, and also truncates, creates and removes nothing. That it otherwise does what `recover` does is only tested.
+- `recover` flushes the file before it reads, and the folder before it hands over a summary. If it succeeds, it has flushed any truncation or rename, and left no spare file.
+- It puts those bytes in a new file, which is flushed before it's renamed. It only keeps the old file if the disk has refused the new one, and `is_in_new_file` says which.
+- It never writes to the old file, never reads past the end, and doesn't truncate or replace it after a read that failed or came up short.
 - Whatever the disk holds, it only fails if a call of the disk goes wrong, the summary is damaged, or `restore` or `replay` fails.
 
 **Taking a checkpoint** (checkpoints.stet)
@@ -231,6 +238,7 @@ That real threads keep the rules in NOTES.md from end to end is tested. So is th
 - A head is damaged at every byte and every sector.
 - The simulated disk is compared with a plain version, its renames are checked by examples, and its flushes are timed on the real clock.
 - On a disk that writes wherever it's told to, a log meets a second log, the wrong disk and a disk that's been cut short.
+- On files that lose what a failed `fsync` should have saved, flushes and other changes fail at drawn moments. The log is opened again, also on a full disk, and the power is then cut.
 - The power is cut at each call of the disk, with and without checkpoints and readings, and again during the next recovery or the appends after it.
 - Lanes and checkpoints run in simulated orders with disk faults, deadlines and panics, and on real threads at full size. A timekeeper is stopped at each of its steps.
 - Readings join them in simulated orders with disk faults, and on real threads. They're tried from every number of generated logs, and are canceled or panic at chosen moments.

@@ -148,10 +148,11 @@ fn replay_covered<State, E>(
 }
 
 const damaged_record = "a safe record is damaged"
+const damaged_head = "the summary is damaged"
 
 fn read_last_checkpoint(end: Size) -> Checkpoint? fails Error {
   if disk_size() < end { fail :disk_failed(ends_elsewhere) }
-  read_checkpoint(end) catch CheckpointError(_) { fail :disk_failed("the summary is damaged") }
+  read_checkpoint(end) catch CheckpointError(_) { fail :disk_failed(damaged_head) }
 }
 
 // Even if a panic or a limit cuts the wait for the leader short, the lanes aren't left paused.
@@ -222,7 +223,8 @@ fn rearrange(new_head: [u8], covered: Tail, waits: Waits) fails Error {
       and checksum == batch.written().checksum
   }
 
-  claim before Wal.stop { not flush_has_failed() or Storage.truncate called }
+  claim after Storage.flush() returned answer { answer is :done or Storage.truncate called }
+  claim before Storage.truncate { not Wal.stop called }
   claim before Storage.truncate(size) {
     flush_has_failed() and last Wal.take_batch returned batch and size == batch.at
   }
@@ -275,32 +277,67 @@ fn replace_file(new_head: [u8], covered: Tail, end: Tail) -> Size fails Error {
 
   if disk_size() != end.size { fail :disk_failed(ends_elsewhere) }
 
+  fill_spare(new_head, covered, end) catch SpareFailed(e) { fail Error.disk_failed(e.reason) }
+  promote_spare()
+  flush_folder()
+  new_head.size + end.size - covered.size
+}
+
+// The disk wouldn't take the spare file, perhaps only because it's full.
+type SpareFailed { reason: Text }
+
+spec fn found_between(disk: [u8], start: Tail, end: Tail) -> format.Found {
+  start.as_start().scan().over(disk[start.size..end.size]).found
+}
+
+// Makes a flushed spare file of this head, and the records from `start` up to `end`.
+fn fill_spare(new_head: [u8], start: Tail, end: Tail) fails Error | SpareFailed {
+  require start.size <= end.size
+
+  // It only fails if a call of the disk does, or those records are damaged.
+  claim every disk: List<u8> {
+    if fails and end.size <= disk.size and reads_came_from(disk) {
+      found = found_between(disk, start, end)
+      not disk_has_worked() or found.size != end.size or found.checksum != end.checksum
+    }
+  }
+
   create_spare()
   write_spare(0, new_head)
 
   // The old file is about to go, so this checks the very bytes that it copies.
-  var reader = fragments.Reader.new(covered), at = covered.size
+  var reader = fragments.Reader.new(start), at = start.size
   while at < end.size {
-    invariant reader.scan().at == at and covered.size <= at <= end.size and reader.tail.size <= at
-    invariant spare_bytes().size == new_head.size + at - covered.size
+    invariant reader.scan().at == at and start.size <= at <= end.size and reader.tail.size <= at
+    invariant spare_bytes().size == new_head.size + at - start.size
     invariant every disk: List<u8> {
-      if disk_holds(disk) {
-        disk.size == end.size and spare_bytes() == new_head + disk[covered.size..at]
+      if end.size <= disk.size and reads_came_from(disk) {
+        spare_bytes() == new_head + disk[start.size..at]
+          and reader.scan().over(disk[at..end.size]).found == found_between(disk, start, end)
       }
     }
 
     blocks = read_blocks(at, end.size)
+    prove every disk: List<u8> {
+      if end.size <= disk.size and reads_came_from(disk) {
+        next = reader.scan().over(blocks)
+        rest = disk[at + blocks.size..end.size]
+        found_between(disk, start, end)
+          == if next.at == at + blocks.size { next.over(rest).found } else { next.found }
+      }
+    } by {
+      if end.size <= disk.size and reads_came_from(disk) {
+        reads_in_parts(reader.scan(), blocks, disk[at + blocks.size..end.size])
+      }
+    }
+
     if not reader.read(blocks, _ => {}) { break }
-    write_spare(new_head.size + at - covered.size, blocks)
+    write_spare(new_head.size + at - start.size, blocks)
     at += blocks.size
   }
 
-  if reader.tail != end { fail :disk_failed(damaged_record) }
-
+  if reader.tail != end { fail Error.disk_failed(damaged_record) }
   flush_spare()
-  promote_spare()
-  flush_folder()
-  new_head.size + end.size - covered.size
 }
 
 // These are a checkpoint's steps that hold the log's lock.

@@ -94,6 +94,16 @@ pub fn parse_header(first: [u8], disk_size: Size) -> Header? {
   }
 }
 
+// Whether these bytes are a whole head, with no damage.
+pub fn is_intact(bytes: [u8]) -> Bool {
+  claim every disk: List<u8> {
+    if format.checkpoint(disk) is some(found) and bytes == disk[..found.start.size] { result }
+  }
+
+  header = parse_header(bytes, bytes.size) else return false
+  crc.crc64(0, bytes[header_size..]) == header.body_checksum
+}
+
 // Returns the summary that's in the bytes between the header and `start`, unless they're damaged.
 pub fn Header.summary_in(self, take body: List<u8>) -> List<u8>? {
   if crc.crc64(0, body) != @body_checksum { return none }

@@ -9,6 +9,7 @@ import ./commit_queue { CommitQueue }
 import ./format
 import ./fragments
 import ./head
+import ./proofs/round_trip { truncating_loses_nothing }
 import ./proofs/scanning { reads_in_parts }
 import ./storage { Storage }
 import ./turns { Turns }
@@ -56,6 +57,8 @@ pub unique port type Log {
   pub readonly recovery: Recovery,
   // How many records the recovered summary stood for, or 0 if there was none.
   pub readonly summarized: Size,
+  // False if the disk wouldn't take a copy of the log, so that the recovery kept the old file.
+  pub readonly is_in_new_file: Bool,
   // The records that the recovery handed to `replay`, in order.
   replayed: ProofOnly<List<List<u8>>>,
 }
@@ -114,13 +117,15 @@ spec fn reads_came_from(disk: [u8]) -> Bool {
 // Whether every call of the disk so far has done all that it was asked to.
 spec fn disk_has_worked() -> Bool {
   (every Storage.size() returned answer { answer is :ok(_) })
-    and (every Storage.read(_, count) returned answer {
-      answer is :ok(bytes) and bytes.size == count
-    })
+    and reads_have_worked()
     and (every Storage.write(_, _) returned answer { answer is :done })
     and (every Storage.truncate(_) returned answer { answer is :done })
     and (every Storage.flush() returned answer { answer is :done })
     and folder_has_worked()
+}
+
+spec fn reads_have_worked() -> Bool {
+  every Storage.read(_, count) returned answer { answer is :ok(bytes) and bytes.size == count }
 }
 
 spec fn folder_has_worked() -> Bool {
@@ -149,6 +154,7 @@ pub fn open<E>(replay: fn([u8]) fails E, gather_time: Duration = 500us) -> Log
         and not fragments.Reader.read called
         and not Storage.truncate called
         and not Storage.remove_spare called
+        and not Storage.create_spare called
     }
   }
 
@@ -163,8 +169,9 @@ pub fn open<E>(replay: fn([u8]) fails E, gather_time: Duration = 500us) -> Log
 
 // Recovers the log that's on the disk, which may be empty. If it has a checkpoint, this calls
 // `restore` with the summary, and the count of records that it stands for. Then it calls `replay`
-// with each later record in order, stops at the first bad or unfinished one, and truncates the disk
-// there. Both are passed `state`, since two closures can't share a variable that they change.
+// with each later record in order, and stops at the first bad or unfinished one. Both are passed
+// `state`, since two closures can't share a variable that they change. Last, it moves all that it
+// found to a new file, or truncates the old one there if the disk has no room for that.
 //
 // If this fails, no record has been lost, but `replay` may have seen only the first few.
 //
@@ -200,7 +207,10 @@ pub fn recover<State, E>(
   // It refuses a damaged summary, and changes nothing unless it has got past any summary.
   claim every disk: List<u8> {
     if disk_holds(disk) and format.is_damaged(disk) {
-      fails and not Storage.truncate called and not Storage.remove_spare called
+      fails
+        and not Storage.truncate called
+        and not Storage.remove_spare called
+        and not Storage.create_spare called
     }
   }
 
@@ -216,35 +226,43 @@ pub fn recover<State, E>(
     if succeeds and disk_holds(disk) and format.has_checkpoint(disk) { hand_over_summary called }
   }
 
-  // A checkpoint is only used once its rename is safe, and no spare file is left.
+  // A checkpoint is only used once its rename is safe.
   claim before hand_over_summary { Storage.flush_folder returned :done }
-  claim if succeeds {
-    last Storage.remove_spare() returned answer and answer is :done | :missing
-  }
 
-  claim after Storage.remove_spare() returned :done { Storage.flush_folder called }
-  claim if succeeds { folder_has_worked() }
-
-  // It only ever truncates at the end of those records, and does if there's anything after them.
-  claim before Storage.truncate(size) {
+  // It keeps just those records, and changes the disk in no other way.
+  claim before keep_only(start, end, file_size) {
     every disk: List<u8> {
-      if disk_holds(disk) { size == format.replayed(disk).size }
+      if disk_holds(disk) {
+        has_records_between(disk, start, end) and file_size == disk.size
+      }
     }
   }
 
-  claim if succeeds and result.recovery.dropped_bytes > 0 { Storage.truncate called }
+  claim if succeeds {
+    last keep_only returned is_copied and result.is_in_new_file == is_copied
+  }
+
+  claim never uses Storage except [
+    Storage.size,
+    Storage.read,
+    Storage.flush,
+    Storage.flush_folder,
+    keep_only,
+    restore,
+    replay,
+  ]
 
   // The disk doesn't change while it's being read, which would leave those claims about nothing.
-  claim before Storage.size { not Storage.truncate called }
-  claim before Storage.read { not Storage.truncate called }
-
-  // Whatever is replayed has been flushed, and so has any truncation.
-  claim before Storage.read { Storage.flush returned :done }
-  claim after Storage.truncate(_) returned :done { Storage.flush called }
-  claim if succeeds { last Storage.flush returned :done }
-  claim if succeeds {
-    every Storage.truncate(_) returned answer { answer is :done }
+  claim before Storage.size {
+    not Storage.truncate called and not Storage.promote_spare called
   }
+
+  claim before Storage.read {
+    not Storage.truncate called and not Storage.promote_spare called
+  }
+
+  // Whatever is replayed has been flushed.
+  claim before Storage.read { Storage.flush returned :done }
 
   // It never reads past the end, which a working disk may refuse.
   claim before Storage.read(at, count) {
@@ -252,12 +270,7 @@ pub fn recover<State, E>(
   }
 
   // Nothing is cut off unless every read was answered in full.
-  claim before Storage.truncate {
-    every Storage.read(_, count) returned answer { answer is :ok(bytes) and bytes.size == count }
-  }
-
-  claim Storage.write never called
-  claim Storage.create_spare never called and Storage.promote_spare never called
+  claim before keep_only { reads_have_worked() }
 
   // Whatever is on a working disk, it only fails if the program does or the summary is damaged.
   claim every disk: List<u8> {
@@ -308,23 +321,119 @@ pub fn recover<State, E>(
     at += blocks.size
   }
 
-  // Unless the truncation is flushed first, the next cut could mix the old tail with new records.
-  if reader.tail.size < size {
-    truncate(reader.tail.size)
-    flush()
-  }
-
-  // An interrupted checkpoint may have left this.
-  if remove_spare() { flush_folder() }
-
+  is_in_new_file = keep_only(start, reader.tail, size)
   recovery = Recovery { records: reader.records, dropped_bytes: size - reader.tail.size }
   Log {
     queue: CommitQueue.new(summarized + reader.records, reader.tail),
     waits: Waits { gather_time, batch_ended: tasks.Notify.new(), turn_ended: tasks.Notify.new() },
     recovery,
     summarized,
+    is_in_new_file,
     replayed: reader.visited,
   }
+}
+
+// Whether the records that a recovery replays begin and end just here.
+spec fn has_records_between(disk: [u8], start: Tail, end: Tail) -> Bool {
+  found = format.replayed(disk)
+  start.as_start() == format.start_of(disk)
+    and end.size == found.size
+    and end.checksum == found.checksum
+}
+
+// Leaves the disk with just the head, which ends at `start`, and the records from there to `end`.
+// Returns whether they're in a new file.
+//
+// Some of the old file's bytes may be left from a flush that failed. They look like any others, and
+// only writing them afresh saves them. So that file is only kept if the disk won't take a copy.
+fn keep_only(start: Tail, end: Tail, file_size: Size) -> Bool fails Error {
+  require start.size <= end.size <= file_size
+
+  // The new file is written in order, has just those bytes, and is flushed before it's renamed.
+  claim before Storage.create_spare { not Storage.write_spare called }
+  claim before Storage.write_spare(at, _) {
+    Storage.create_spare returned :done
+      and at == spare_bytes().size
+      and not Storage.flush_spare called
+  }
+
+  claim before Storage.promote_spare { Storage.flush_spare returned :done and disk_has_worked() }
+  claim before Storage.promote_spare {
+    every disk: List<u8> {
+      if disk.size == file_size and reads_came_from(disk) { spare_bytes() == disk[..end.size] }
+    }
+  }
+
+  // The old file is only kept if the disk has refused the new one, and no spare file is left.
+  claim if succeeds {
+    if result {
+      Storage.promote_spare returned :done
+    } else {
+      not folder_has_worked()
+        and after Storage.create_spare() returned _ { Storage.remove_spare called }
+    }
+  }
+
+  claim if succeeds {
+    every Storage.remove_spare() returned answer { answer is :done | :missing }
+  }
+
+  // It's then truncated after the records, if there's anything there, and never anywhere else.
+  claim before Storage.truncate(size) { size == end.size and reads_have_worked() }
+  claim if succeeds and not result and end.size < file_size { Storage.truncate returned :done }
+  claim Storage.write never called
+
+  // All of that is flushed.
+  claim after Storage.truncate(_) returned :done { Storage.flush called }
+  claim if succeeds {
+    (every Storage.flush() returned answer { answer is :done })
+      and (after Storage.promote_spare() returned _ { Storage.flush_folder returned :done })
+      and after Storage.remove_spare() returned _ { Storage.flush_folder returned :done }
+  }
+
+  // On a working disk, it can always keep what a recovery has found.
+  claim every disk: List<u8> {
+    if fails and reads_came_from(disk) and has_records_between(disk, start, end) {
+      not disk_has_worked()
+    }
+  }
+
+  prove every disk: List<u8> {
+    if has_records_between(disk, start, end) {
+      found_between(disk, start, end) == format.replayed(disk)
+    }
+  } by {
+    truncating_loses_nothing(disk, format.start_of(disk))
+  }
+
+  // An interrupted checkpoint or recovery may have left this.
+  remove_spare()
+
+  is_copied = copy_to_spare(start, end)
+  if is_copied {
+    promote_spare()
+  } else {
+    remove_spare()
+
+    // Unless the truncation is flushed first, the next cut could mix the old tail with new records.
+    if end.size < file_size {
+      truncate(end.size)
+      flush()
+    }
+  }
+
+  // Even with no copy, an earlier recovery's rename may not be safe yet.
+  flush_folder()
+  is_copied
+}
+
+// Returns false if the disk won't take the copy.
+fn copy_to_spare(start: Tail, end: Tail) -> Bool fails Error {
+  same_head = read(0, start.size)
+  if start.size > 0 and not head.is_intact(same_head) { fail :disk_failed(damaged_head) }
+
+  fill_spare(same_head, start, end) catch SpareFailed(_) { return false }
+  true
 }
 
 // A summary of the first `count` records, and where the later ones start.
@@ -432,7 +541,8 @@ pub fn append(record: [u8]) -> Size fails Error uses Wal, storage.Storage, tasks
   claim before Storage.write(at, _) { last Storage.size() returned answer and answer == :ok(at) }
 
   // It tries to cut off a batch whose flush has failed, before it stops the log, and nothing else.
-  claim before Wal.stop { not flush_has_failed() or Storage.truncate called }
+  claim after Storage.flush() returned answer { answer is :done or Storage.truncate called }
+  claim before Storage.truncate { not Wal.stop called }
   claim before Storage.truncate(size) {
     flush_has_failed() and last Wal.take_batch returned batch and size == batch.at
   }
@@ -656,26 +766,26 @@ fn flush() fails Error {
   }
 }
 
-fn create_spare() fails Error {
+fn create_spare() fails Error | SpareFailed {
   match Storage.create_spare() {
     :done => {}
-    :failed(reason) => fail :disk_failed(reason)
+    :failed(reason) => fail SpareFailed { reason }
     :timed_out | :canceled | :malformed => fail unanswered()
   }
 }
 
-fn write_spare(at: Size, bytes: [u8]) fails Error {
+fn write_spare(at: Size, bytes: [u8]) fails Error | SpareFailed {
   match Storage.write_spare(at, bytes) {
     :done => {}
-    :failed(reason) => fail :disk_failed(reason)
+    :failed(reason) => fail SpareFailed { reason }
     :timed_out | :canceled | :malformed => fail unanswered()
   }
 }
 
-fn flush_spare() fails Error {
+fn flush_spare() fails Error | SpareFailed {
   match Storage.flush_spare() {
     :done => {}
-    :failed(reason) => fail :disk_failed(reason)
+    :failed(reason) => fail SpareFailed { reason }
     :timed_out | :canceled | :malformed => fail unanswered()
   }
 }
@@ -688,11 +798,9 @@ fn promote_spare() fails Error {
   }
 }
 
-// Returns whether there was one.
-fn remove_spare() -> Bool fails Error {
+fn remove_spare() fails Error {
   match Storage.remove_spare() {
-    :done => true
-    :missing => false
+    :done | :missing => {}
     :failed(reason) => fail :disk_failed(reason)
     :timed_out | :canceled | :malformed => fail unanswered()
   }

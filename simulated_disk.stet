@@ -44,7 +44,7 @@ pub port type SimulatedDisk {
   calls_left: Size? = none,
 }
 
-// All that a disk holds. There's only a spare file if a checkpoint was interrupted.
+// All that a disk holds. There's only a spare file if a checkpoint or a recovery was interrupted.
 pub data Files { log: List<u8>, spare: List<u8>? = none }
 
 pub fn Files.size(self) -> Int { @log.size + (@spare?.size else 0) }

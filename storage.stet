@@ -2,9 +2,9 @@
 
 pub module
 
-// A folder with the log's file in it, and during a checkpoint, a spare file that will replace that.
-// Every call sees the changes before it at once, but a power cut may lose or garble any of those
-// until they've been flushed. A failure holds its reason.
+// A folder with the log's file in it, and during a checkpoint or a recovery, a spare file that will
+// replace that. Every call sees the changes before it at once, but a power cut may lose or garble
+// any of those until they've been flushed. A failure holds its reason.
 //
 // Calls come from any of the log's callers' threads. It makes one at a time, except that a
 // checkpoint and any number of readings may call `size` and `read` at once, even while an append

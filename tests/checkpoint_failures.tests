@@ -7,14 +7,14 @@ import tasks
 import ../plain { checkpointed, image_of }
 import ../simulated_disk { Drive, Files, Platter, SimulatedDisk }
 import ../storage { Storage }
-import ./handed { Handed, checkpoint, checkpoint_by, open, recover, rolls }
+import ./handed { Handed, checkpoint, checkpoint_by, expect_no_new_spare, open, recover, rolls }
 import ./rot { rot }
 
 with Platter = SimulatedDisk.new(image_of(rolls(["7", "2"])).bytes),
   Storage = Drive { flush_time: 1s }
 
 fn expect_log_carries_on() {
-  expect Storage.create_spare never called
+  expect_no_new_spare()
   expect lanelog.append("X") == 2
   expect checkpoint("A") == (3, Handed { records: rolls(["7", "2", "X"]) })
 }
@@ -111,7 +111,7 @@ test "a checkpoint that gives up waiting for a flush lets the lanes go on" with 
     },
   )
 
-  expect Storage.create_spare never called
+  expect_no_new_spare()
   expect checkpoint("A").0 == 4
 }
 
@@ -204,7 +204,7 @@ test "a log that stops while the program thinks isn't rearranged" with Wal = ope
     [1]
   }) fails :disk_failed("worn out")
 
-  expect Storage.create_spare never called
+  expect_no_new_spare()
 }
 
 test "finding a safe record or summary damaged stops the log, and removes nothing" {
@@ -220,7 +220,7 @@ test "finding a safe record or summary damaged stops the log, and removes nothin
     rot(from_end)
     expect checkpoint_by(_ => panic("it isn't asked for a summary")) fails :disk_failed(reason)
     expect_stopped(reason)
-    expect Storage.create_spare never called
+    expect_no_new_spare()
   }
 }
 
@@ -232,7 +232,7 @@ test "so does finding one damaged that came while the program thought" with Wal 
   }) fails :disk_failed("a safe record is damaged")
 
   expect_stopped("a safe record is damaged")
-  expect Storage.promote_spare never called
+  expect Storage.promote_spare.calls.size == 1  // That's the opening's.
 }
 
 test "a checkpoint doesn't replace a file that ends somewhere else" with Wal = open() {
@@ -243,7 +243,7 @@ test "a checkpoint doesn't replace a file that ends somewhere else" with Wal = o
   }
 
   expect checkpoint("A") fails :disk_failed("it doesn't end where the log does")
-  expect Storage.create_spare never called
+  expect_no_new_spare()
 }
 
 test "checkpoints that follow each other with no gap don't starve a lane" with Wal = open() {

@@ -82,9 +82,9 @@ test "wherever the power fails in a checkpoint, and then in the recovery, it's w
     (torn, count) = cut_checkpoint(start, calls, seed)
     expect count == if calls == 10 { 5 } else { none }
 
-    for recovery_calls in 0..=8 {
+    for recovery_calls in 0..=15 {
       (disk, has_finished) = cut_recovery(torn, recovery_calls, seed)
-      expect has_finished or recovery_calls < 8
+      expect has_finished or recovery_calls < 15
       with Platter = SimulatedDisk.from_files(disk), Storage = drive {
         (log, handed) = recover()
         expect handed == summary_and("", 5, [])

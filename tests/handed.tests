@@ -1,6 +1,7 @@
 // A program that just remembers what the log hands it, for tests of checkpoints and readings.
 
 import lanelog
+import ../storage { Storage }
 
 pub data Handed { summary: List<u8>? = none, count: Size = 0, records: List<List<u8>> = [] }
 
@@ -21,6 +22,9 @@ pub fn recover() -> (lanelog.Log, Handed) {
 }
 
 pub fn open() -> lanelog.Log { recover().0 }
+
+// Expects that the only spare file so far was the one that opening the log made.
+pub fn expect_no_new_spare() { expect Storage.create_spare.calls.size == 1 }
 
 // Takes a checkpoint that answers with `summary`. Returns its count, and what it was handed.
 pub fn checkpoint(summary: [u8]) -> (Size, Handed) {

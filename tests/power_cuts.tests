@@ -165,8 +165,8 @@ fn play_until_cut(edit disk: Files, session: Session) -> Int {
 }
 
 test "wherever the power fails twice running, every acknowledged roll comes back" {
-  first_cut = each(0..32)
-  for second_cut in 0..20 {
+  first_cut = each(0..40)
+  for second_cut in 0..28 {
     var disk = Files { log: [] }
     session = Session {
       number: 0,
@@ -189,7 +189,7 @@ test "wherever the power fails twice running, every acknowledged roll comes back
   }
 }
 
-type Calls = Int where 0 <= it <= 26
+type Calls = Int where 0 <= it <= 34
 type Cuts = List<(Calls, Int)> where it.size <= 5
 
 test "forty lanes keep their rolls through one cut after another" (cuts: Cuts) {
@@ -225,8 +225,8 @@ test "with a working disk, every lane is acknowledged in any order of threads" {
 }
 
 test "wherever the power fails twice among lanes and checkpoints, every roll comes back once" {
-  first_cut = each(0..50)
-  for second_cut in first_cut % 3..50 by 3 {
+  first_cut = each(0..58)
+  for second_cut in first_cut % 3..58 by 3 {
     var disk = Files { log: [] }
     for number, calls_before_cut in [some(first_cut), some(second_cut), none] {
       session = Session {
@@ -235,7 +235,7 @@ test "wherever the power fails twice among lanes and checkpoints, every roll com
         rolls: 6,
         checkpoints: 2,
         calls_before_cut,
-        seed: first_cut + 50 * second_cut,
+        seed: first_cut + 58 * second_cut,
       }
 
       expect play_until_cut(edit disk, session) == 18 or calls_before_cut is not none
@@ -278,7 +278,7 @@ test "with a working disk, checkpoints fail no lane in any order of threads" {
 }
 
 test "wherever the power fails, every roll that a screen was handed comes back" {
-  calls_before_cut = each(0..100)
+  calls_before_cut = each(0..108)
   for seed in 0..3 {
     var disk = Files { log: [] }
     session = Session { ..short_session, lanes: 3, rolls: 8, checkpoints: 2, readings: 6, seed }

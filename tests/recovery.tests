@@ -1,6 +1,6 @@
 import lanelog { Recovery }
 import ../plain { RecordSizes, image_of, records_of }
-import ../simulated_disk { Drive, Platter, SimulatedDisk }
+import ../simulated_disk { Drive, Files, Platter, SimulatedDisk }
 import ../storage { Storage }
 
 with Platter = SimulatedDisk.new([]), Storage = Drive { flush_time: 1ms }
@@ -32,6 +32,7 @@ test "a torn tail is cut off for good" (sizes: RecordSizes, lost: u8, junk: List
   count = image.intact_count(found)
   end = image.size_with(count)
   put_on_disk(found)
+  if each(false, true) { Storage.write_spare.answer_next(:failed("no room")) }
 
   (recovered, recovery) = recover()
   expect recovered == records[..count]
@@ -62,6 +63,7 @@ test "recovery doesn't pick up again after a gap, even if what follows would fit
 test "records that were never flushed are safe once they've been replayed" {
   image = image_of(records_of([3, 700]))
   expect Storage.write(0, image.bytes) is :done
+  if each(false, true) { Storage.write_spare.answer_next(:failed("no room")) }
   expect recover().0.size == 2
   expect_flushed(image.bytes)
 }
@@ -86,18 +88,36 @@ test "a replay that fails leaves the disk as it was" {
   expect_flushed(image.bytes)
 }
 
-test "a power cut at any point in a recovery loses nothing" (seed: Int) {
+test "a power cut at any point in a recovery loses nothing" (seed: Int, is_full: Bool) {
   records = records_of([3, 700, 40])
   image = image_of(records)
   put_on_disk(image.bytes[..image.bytes.size - 1])
 
-  // It flushes, asks for the size, reads twice, truncates, flushes again and looks for a spare
-  // file.
-  Platter.cut_power_after(each(0..7))
+  // It takes four calls to read the log, and nine to replace it, or seven to try that and truncate.
+  if is_full { Storage.write_spare.answer_next(:failed("no room")) }
+  Platter.cut_power_after(each(0..if is_full { 11 } else { 13 }))
   expect recover() fails :disk_failed(_)
 
   surviving = Platter.cut_power(seed)
   with Platter = SimulatedDisk.new(surviving), Storage = Drive { flush_time: 1ms } {
     expect recover().0 == records[..2]
+  }
+}
+
+test "a log stays in its old file only if the disk won't take a copy, and no spare is left" {
+  image = image_of(records_of([3, 700]))
+  put_on_disk(image.bytes + [1])
+
+  refused = each("create", "write", "flush", "nothing")
+  match refused {
+    "create" => Storage.create_spare.answer_next(:failed("no room"))
+    "write" => Storage.write_spare.answer_next(:failed("no room"))
+    "flush" => Storage.flush_spare.answer_next(:failed("no room"))
+    else => {}
+  }
+
+  expect lanelog.open(_ => {}).is_in_new_file == (refused == "nothing")
+  for seed in 0..20 {
+    expect Platter.cut_power_to_files(seed) == Files { log: image.bytes }
   }
 }

@@ -129,3 +129,13 @@ test "so it does if any flush failed, and the disk was full when the log was ope
   Disk.fullness = :not_full
   expect_safe_from_here(edit told, log, 0)
 }
+
+test "an old log opens on a disk with no room for a copy, which is left with no less room" {
+  bytes = image_of([List.filled(100_000, 5)]).bytes
+  expect Storage.write(0, bytes + [1]) is :done and Storage.flush() is :done
+  room = each(0, 70_000)
+  Disk.free_bytes = room
+
+  expect open().recovery == Recovery { records: 1, dropped_bytes: 1 }
+  expect Disk.files.get("log") == bytes and Disk.free_bytes >= room
+}

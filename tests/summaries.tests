@@ -5,6 +5,7 @@ import ../plain { RecordSize, RecordSizes, checkpointed, image_of, records_of }
 import ../simulated_disk { Drive, Files, Platter, SimulatedDisk }
 import ../storage { Storage }
 import ./handed { Handed, recover }
+import ./rot { rot }
 
 const drive = Drive { flush_time: 1ms }
 
@@ -111,6 +112,18 @@ test "a restore that fails leaves the disk as it was" {
       Handed.replay,
     ) fails Unreadable {}
     expect_unchanged(files)
+  }
+}
+
+test "a recovery doesn't replace the file if bytes that it has replayed read back differently" {
+  bytes = checkpointed([[1], [2]], 1, "A")
+  from_end = each(1, bytes.size - 4155, bytes.size)
+  with Platter = SimulatedDisk.new(bytes), Storage = drive {
+    var handed = Handed {}
+    expect lanelog.recover(edit handed, Handed.restore, (_, _) => rot(from_end)) fails :disk_failed(
+      _
+    )
+    expect Storage.promote_spare never called
   }
 }
 

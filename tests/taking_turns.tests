@@ -6,7 +6,9 @@ import tasks
 import ../plain { image_of, records_of }
 import ../simulated_disk { Drive, Platter, SimulatedDisk }
 import ../storage { Storage }
-import ./handed { Screen, checkpoint, checkpoint_by, open, read_from, read_while, rolls, shown }
+import ./handed {
+  Screen, checkpoint, checkpoint_by, expect_no_new_spare, open, read_from, read_while, rolls, shown,
+}
 import ./slow_reads { SlowReads }
 
 const drive = Drive { flush_time: 100ms }
@@ -55,7 +57,7 @@ test "a checkpoint waits for a reading's copy, and a later reading for it, but n
       () => { expect after(200ms, () => checkpoint("A").0) == 2 },
       () => after(400ms, () => {
         expect tasks.limit_waits(200ms, () => lanelog.append("X")) == 2
-        expect Storage.create_spare never called
+        expect_no_new_spare()
       }),
       () => {
         expect after(800ms, () => read_from(0)) == (3, shown([("X", 2)]).after("A", 2))
@@ -81,7 +83,7 @@ test "a checkpoint that's stopped while it waits lets the later reading go on" w
     }),
   )
 
-  expect Storage.create_spare never called
+  expect_no_new_spare()
 }
 
 test "a reading that's canceled while it waits holds up no later checkpoint" with Wal = open() {
@@ -115,7 +117,7 @@ test "a checkpoint that waits for a reading changes nothing if that stops the lo
       () => after(500ms, () => Storage.read.answer_next(:failed("worn out"))),
     )
 
-    expect Storage.create_spare never called
+    expect_no_new_spare()
   }
 }
 
