@@ -52,11 +52,12 @@ pub fn with_helpers<E>(play: fn() fails E) {
 fn carry_out(job: Job) {
   if tasks.sleep(job.delay) is not :woke { return }
   with Storage = OwnFiles {} {
-    expect match job.change {
-      :write(at, bytes) => Storage.write(at, bytes) is :done
-      :truncate(size) => Storage.truncate(size) is :done
-      :write_spare(at, bytes) => Storage.write_spare(at, bytes) is :done
-      :promote => Storage.promote_spare() is :done
+    // Only a change that nobody is waiting for can fail here, by finding its file gone.
+    match job.change {
+      :write(at, bytes) => _ = Storage.write(at, bytes)
+      :truncate(size) => _ = Storage.truncate(size)
+      :write_spare(at, bytes) => _ = Storage.write_spare(at, bytes)
+      :promote => _ = Storage.promote_spare()
     }
   }
 

@@ -6,6 +6,7 @@ import ../storage { Storage }
 import ./files { OwnFiles, disk_with }
 import ./handed { checkpoint, open, recover, summary_and }
 import ./history { History }
+import ./told { Told, append_and_note, expect_all_come_back }
 
 with Fs, Disk, FileInfo, FileControl = disk_with([]), Storage = OwnFiles {}
 
@@ -59,16 +60,6 @@ data Trouble { record_size: RecordSize, good_flushes: Few, good_changes: Gaps }
 
 type Troubles = List<Trouble> where it.size <= 3
 
-// Each acknowledged record, by its number.
-type Told = Map<Size, List<u8>>
-
-fn append_and_note(edit told: Told, size: Size) {
-  record = concat([roll(told.size), List.filled(size, u8(5))])
-  number = lanelog.append(record)
-  expect not told.has(number)
-  told[number] = record
-}
-
 fn play_through(edit told: Told, trouble: Trouble) {
   Disk.syncs_before_failure = trouble.good_flushes
   Disk.failing_changes = trouble.good_changes.map(count => Int(count))
@@ -86,13 +77,10 @@ fn play_through(edit told: Told, trouble: Trouble) {
 }
 
 // Logs one more record, cuts the power, and expects all that were acknowledged to come back.
-fn expect_safe_from_here(edit told: Told, take log: lanelog.Log, seed: Int) {
+pub fn expect_safe_from_here(edit told: Told, take log: lanelog.Log, seed: Int) {
   with Wal = log { append_and_note(edit told, 0) }
   Disk.restart(seed)
-
-  var history = History {}
-  _ = lanelog.recover(edit history, History.restore, History.replay)
-  for number, record in told { expect history.records.get(number) == record }
+  expect_all_come_back(told)
 }
 
 test "whatever failed before the log was opened again, every acknowledged roll comes back" (

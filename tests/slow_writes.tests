@@ -7,6 +7,8 @@ import ../storage { Storage }
 import ./files { OwnFiles, disk_with }
 import ./handed { open, recover, rolls }
 import ./helper { HelpedDisk, Helper, Jobs, with_helpers }
+import ./history { History }
+import ./told { Told, append_and_note, expect_all_come_back }
 
 with Fs, Disk, FileInfo, FileControl = disk_with(image_of(rolls(["7", "2"])).bytes),
   Helper = Jobs {},
@@ -25,4 +27,32 @@ test "a write that outlasts its lane's deadline loses no later roll" with Storag
     expect records[..2] == rolls(["7", "2"])[..]
     expect records.get(numbers[0]) == "b".bytes and records.get(numbers[1]) == "c".bytes
   })
+}
+
+test "nor does any change that's held up, in an opening, an append or a checkpoint" {
+  (held_up, delay, is_full) = (each(0..7), each(3s, 8s), each(false, true))
+  expect Storage.write(24, "a torn tail") is :done
+  with Storage = HelpedDisk {} {
+    with_helpers(() => {
+      var told = Told()
+      Helper.hold_up(held_up, delay)
+      tasks.limit_waits(1s, () => with Wal = open_when(is_full) {
+        append_and_note(edit told, 1)
+        _ = lanelog.checkpoint(History {}, History.restore, History.replay, History.summary)
+        append_and_note(edit told, 2)
+      }) catch :canceled {}
+
+      with Wal = open_when(is_full) {
+        for size in [3, 4] { append_and_note(edit told, size) }
+      }
+
+      _ = tasks.sleep(10s)
+      expect_all_come_back(told)
+    })
+  }
+}
+
+fn open_when(is_full: Bool) -> lanelog.Log {
+  if is_full { Storage.create_spare.answer_next(:failed("no room")) }
+  open()
 }
