@@ -32,8 +32,8 @@ The limits that the owner has settled are in README.md.
 - If a batch's flush fails, the log tries to cut that batch off the file before anyone is told.
 - An append that's already canceled adds nothing. One that's canceled while it waits fails with `:canceled`, and its record goes out with the next flush.
 - If the first append of a batch is canceled while the others gather, the batch is flushed at once, and that append may succeed. If a panic or a limit stops it then, one of the others flushes the batch.
-- An append that's flushing for the others carries on for up to 5 s past its own cancel or deadline. If the disk takes longer still, the log stops.
-- There's no other time limit, so a disk that never answers holds up the lanes until their own deadlines.
+- An append that's flushing for the others carries on for up to 5 s past its own cancel or deadline. If the disk takes longer still, the log stops once that call has returned.
+- There's no other time limit, so a disk that never answers holds up the other lanes until their own deadlines.
 - A `gather_time` under 1 ms lasts about 1 ms when it runs out, since the runtime's timed waits count whole milliseconds.
 - A checkpoint covers the records that were safe when it was called. While it's under way, another is refused as busy. A stopped log refuses them all with `:disk_failed`.
 - If the program fails, panics or is canceled before it answers, nothing changes. The same goes for a checkpoint that's stopped while it waits for a flush to end, just after the answer.

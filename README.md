@@ -152,6 +152,8 @@ Provide the port in storage.stet, which says just what each call promises. It ta
 | `remove_spare` | `unlink` it, or answer `:missing` |
 | `flush_folder` | `fsync` the folder |
 
+**Once a call has ended, it must change nothing more,** or a late write could land on rolls that were logged after you opened the log again. Calls that block their own thread keep this rule, as Stet's `io` does. If a helper thread makes the change, wait for it past any cancel or deadline, as in `tasks.uncanceled(forever, () => cores.without_blocking(…))`. A panic or a limit in another task of the same `tasks.isolated` would still end that wait, so on such a disk, give each caller of the log its own.
+
 **A checkpoint and any number of readings may call `size` and `read` at once, and while an append is writing or flushing,** so the calls mustn't share a position in the file, or a buffer. Otherwise the log makes one at a time.
 
 ## Limits
@@ -239,6 +241,7 @@ That real threads keep the rules in NOTES.md from end to end is tested. So is th
 - The simulated disk is compared with a plain version, its renames are checked by examples, and its flushes are timed on the real clock.
 - On a disk that writes wherever it's told to, a log meets a second log, the wrong disk and a disk that's been cut short.
 - On files that lose what a failed `fsync` should have saved, flushes and other changes fail at drawn moments. The log is opened again, also on a full disk, and the power is then cut.
+- On a disk that waits for its helpers as described above, each write, truncation and rename is held up past its caller's deadline, and the log is opened again as soon as that caller returns.
 - The power is cut at each call of the disk, with and without checkpoints and readings, and again during the next recovery or the appends after it.
 - Lanes and checkpoints run in simulated orders with disk faults, deadlines and panics, and on real threads at full size. A timekeeper is stopped at each of its steps.
 - Readings join them in simulated orders with disk faults, and on real threads. They're tried from every number of generated logs, and are canceled or panic at chosen moments.

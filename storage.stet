@@ -6,6 +6,10 @@ pub module
 // replace that. Every call sees the changes before it at once, but a power cut may lose or garble
 // any of those until they've been flushed. A failure holds its reason.
 //
+// Once a call has ended, in whatever way, it must change nothing more. The log may be opened again
+// at once, and a late change would land on the new one's records. So a call that has handed its
+// change to another thread has to wait for that, even past a cancel or a deadline.
+//
 // Calls come from any of the log's callers' threads. It makes one at a time, except that a
 // checkpoint and any number of readings may call `size` and `read` at once, even while an append
 // uses the disk. Those reads are only of bytes that have been flushed, and none is made while

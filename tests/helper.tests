@@ -43,10 +43,10 @@ fn Jobs.is_done(self, id: Size) -> Bool { @done.has(id) }
 
 // Runs the helpers for as long as `play` takes.
 pub fn with_helpers<E>(play: fn() fails E) {
-  tasks.cancel_when(play, () => tasks.workers(
-    () => changed.wait_for_item(() => Helper.next()),
-    job => carry_out(job),
-  ))
+  tasks.cancel_when(
+    play,
+    () => tasks.workers(() => changed.wait_for_item(() => Helper.next()), job => carry_out(job)),
+  )
 }
 
 fn carry_out(job: Job) {
@@ -64,10 +64,10 @@ fn carry_out(job: Job) {
   Helper.finish(job.id)
 }
 
-// Returns false if the wait for the helper is cut short.
+// Returns false if the wait for the helper is cut short. As README.md asks, no cancel does that.
 fn have_made(take change: Change) -> Bool {
   id = Helper.post(change)
-  changed.wait_until(forever, () => Helper.is_done(id))
+  tasks.uncanceled(forever, () => changed.wait_until(forever, () => Helper.is_done(id)))
 }
 
 pub data HelpedDisk {}
