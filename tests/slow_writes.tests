@@ -5,7 +5,7 @@ import tasks
 import ../plain { image_of }
 import ../storage { Storage }
 import ./files { OwnFiles, disk_with }
-import ./handed { open, recover, rolls }
+import ./handed { checkpoint, open, read_from, recover, rolls }
 import ./helper { HelpedDisk, Helper, Jobs, with_helpers }
 import ./history { History }
 import ./told { Told, append_and_note, expect_all_come_back }
@@ -55,4 +55,60 @@ test "nor does any change that's held up, in an opening, an append or a checkpoi
 fn open_when(is_full: Bool) -> lanelog.Log {
   if is_full { Storage.create_spare.answer_next(:failed("no room")) }
   open()
+}
+
+// Passes calls on to the disk, except that every read fails at once.
+data FailingReads {}
+
+FailingReads is Storage {
+  forward size, write, truncate, flush
+  forward create_spare, write_spare, flush_spare, promote_spare, remove_spare, flush_folder
+
+  fn read(self, _at: Size, _count: Size) -> Storage.read { :failed("worn out") }
+}
+
+type Call = append | read | checkpoint
+
+fn make(call: Call) {
+  match call {
+    :append => _ = lanelog.append("X")
+    :read => _ = read_from(0)
+    :checkpoint => _ = checkpoint("A")
+  }
+}
+
+fn hurry_then_wait(call: Call) {
+  tasks.limit_waits(1s, () => make(call)) catch :canceled { make(call) }
+}
+
+test "a read that fails during a slow write loses no roll" with Storage = HelpedDisk {} {
+  call = each(Call.read, Call.checkpoint)
+  with_helpers(() => with Wal = open() {
+    Helper.hold_up(0, 8s)
+    numbers = tasks.all(
+      () => lanelog.append("a"),
+      () => {
+        _ = tasks.sleep(100ms)
+        with Storage = FailingReads {} {
+          expect hurry_then_wait(call) fails :disk_failed("worn out")
+        }
+
+        with Wal = open() { (lanelog.append("b"), lanelog.append("c")) }
+      },
+    )
+
+    expect numbers == (2, (3, 4))
+    expect recover().1.records == rolls(["7", "2", "a", "b", "c"])
+  })
+}
+
+test "with no write under way, it stops the log at once, whatever its deadline" {
+  with Wal = open(), Storage = FailingReads {} {
+    start = Clock.monotonic()
+    expect tasks.limit_waits(100s, () => read_from(0)) fails :disk_failed("worn out")
+    expect lanelog.append("X") fails :disk_failed("worn out")
+    expect Clock.monotonic() - start < 1s
+  }
+
+  expect recover().1.records == rolls(["7", "2"])
 }
