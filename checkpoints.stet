@@ -161,6 +161,11 @@ unique type Stopping { reason: Text } cleanup Wal.stop(reason)
 // Stops the log if the disk has failed, and returns the error. A lane that's told so may open the
 // log again at once, so any leader has to be done with the disk first.
 fn give_up(error: Error, waits: Waits) -> Error {
+  claim if result is :disk_failed(_) {
+    Wal.begin_stopping called
+      and after Wal.begin_stopping() returned _ { last Wal.has_leader returned false }
+  }
+
   // Nothing lifts this pause, so the lanes depend on the stop.
   claim after Wal.begin_stopping() returned _ { Wal.stop called }
 

@@ -81,3 +81,34 @@ test "at whichever step a timekeeper is stopped, the lane that waits on it gets 
     expect Fuse.has_blown() == (steps < all_steps)
   }
 }
+
+// Passes calls on to the log, and is stopped as soon as it has finished a batch.
+type StoppedLeader {}
+
+StoppedLeader is Wal {
+  forward add, flushes, abandon_gathering, stop
+  forward is_gathering, end_gathering, next_step, take_batch
+  forward begin_checkpoint, pause, has_leader, paused_tail, resume, end_checkpoint
+  forward begin_stopping, raise_barrier, may_replace
+  forward safe_records, begin_reading, may_read, end_reading
+
+  fn finish_batch(self, checksum: u64) {
+    Wal.finish_batch(checksum)
+    panic("the lane ran out of time")
+  }
+}
+
+test "a leader that's stopped after its batch doesn't stop the log, which another may be writing" {
+  sim.allow_panics(1)
+  with Wal = open(_ => {}) {
+    _ = tasks.all(
+      () => with Wal = StoppedLeader {} {
+        expect tasks.isolated(() => append([1])) fails tasks.StopReport { .. }
+      },
+      () => {
+        _ = tasks.sleep(500ms)
+        expect append([2]) == 1
+      },
+    )
+  }
+}

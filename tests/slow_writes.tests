@@ -1,6 +1,7 @@
 // Opens the log again as soon as README.md allows, when a change to the disk has been held up.
 
 import lanelog { Wal }
+import sim
 import tasks
 import ../plain { image_of }
 import ../storage { Storage }
@@ -111,4 +112,51 @@ test "with no write under way, it stops the log at once, whatever its deadline" 
   }
 
   expect recover().1.records == rolls(["7", "2"])
+}
+
+type Seconds = Int where 0 <= it <= 10
+
+// Its reads all fail. After `patience` its deadline passes, or else a panic stops it.
+data Caller { call: Call, start: Seconds, patience: Seconds, panics: Bool }
+
+type Callers = List<Caller> where it.size <= 4
+
+fn Caller.run(self) {
+  _ = tasks.sleep(100ms + 1s * @start)
+  patience = 500ms + 1s * @patience
+  if not @panics { return tasks.limit_waits(patience, () => make(@call)) }
+
+  tasks.isolated(
+    () => tasks.cancel_when(
+      () => make(@call),
+      () => {
+        if tasks.sleep(patience) is :woke { panic("a bug") }
+      },
+    )
+  )
+}
+
+test "nobody is told that the disk has failed while a write is under way" (callers: Callers) {
+  sim.allow_panics(callers.count(caller => caller.panics))
+  with Storage = HelpedDisk {} {
+    with_helpers(() => with Wal = open() {
+      Helper.hold_up(0, 12s)
+      (number, _) = tasks.all(
+        () => lanelog.append("a"),
+        () => with Storage = FailingReads {} {
+          tasks.each_index(callers.size, i => {
+            callers[i].run() catch e {
+              if e is lanelog.Error(:disk_failed(_)) { expect Helper.is_idle() }
+            }
+          })
+        },
+      )
+
+      // The log stops for a failed read, even if its caller has gone by then.
+      expect number == 2
+      if callers.any(caller => caller.call is not :append) {
+        expect lanelog.append("b") fails :disk_failed("worn out")
+      }
+    })
+  }
 }
