@@ -22,6 +22,7 @@ The limits that the owner has settled are in README.md.
 14. Reading changes nothing on the disk.
 15. If I do as README.md says, a roll that's acknowledged after I open the log again is as safe as any other, whatever stopped the log before.
 16. Opening the log again never gives out the number of an undamaged, acknowledged roll.
+17. Nobody is told that the disk has failed while one of that log's writes has yet to return.
 
 ## Other rules
 - A record or a summary may be empty, and has no limit on its size. An empty summary differs from none.
@@ -43,5 +44,6 @@ The limits that the owner has settled are in README.md.
 - When a checkpoint returns, the disk holds at most 64 KB more than a fresh log of the summary and the later records would. What an interrupted one leaves is freed by the next recovery that succeeds.
 - A reading from the number just after the last safe record doesn't use the disk. Any other that isn't refused checks the summary and every safe record, even those before the number asked for.
 - A reading stops the log if a call of the disk fails, or if it finds a safe record or summary damaged. It hands over nothing then. A stopped log refuses all readings with `:disk_failed`, but one that has already copied its records goes on handing them over.
+- If a reading or a checkpoint finds the disk bad while a batch is under way, that batch goes on, and the log stops as it ends. The caller waits for that, and fails with `:canceled` if its cancel or deadline comes first.
 - If the program fails, panics or is canceled, only its own reading ends. A canceled one is handed nothing more, and fails with `:canceled`, even if it has had its last record.
 - Once the program has answered, a checkpoint waits for the readings that are copying from the disk, while the lanes go on. If it's stopped then, nothing changes. Readings that come meanwhile wait for that one checkpoint, and may be handed its summary.

@@ -42,9 +42,9 @@ fn main() {
 | `Platter.cut_power(seed)` | Cuts it now, and returns the bytes of the log's file that survive. What wasn't flushed may be kept, lost, torn or garbled. |
 | `Platter.cut_power_to_files(seed)` | Also returns any spare file that a checkpoint left, for `SimulatedDisk.from_files`. |
 
-**If `append` fails, the record may still come back,** so don't append it again until a recovery has shown that it's missing. After `:disk_failed`, open the log again.
+**If `append` fails, the record may still come back,** so don't append it again until a recovery has shown that it's missing. After `:disk_failed`, open the log again, as the next section says.
 
-**Keep only one log open on a disk, and call `append`, `checkpoint` and `read_from` inside the `Storage` that it was opened in.** Let its checkpoints and readings return before you open it again.
+**Keep only one log open on a disk, and call `append`, `checkpoint` and `read_from` inside the `Storage` that it was opened in.**
 
 The format is described at the top of fragments.stet and head.stet, the batching at the top of commit_queue.stet, checkpoints at the top of checkpoints.stet, and readings at the top of readings.stet and turns.stet.
 
@@ -53,6 +53,8 @@ In the demo, a checkpoint is taken and the fuses blow mid-game, and the lanes re
     stet build demo/main.stet -o tmp/demo && tmp/demo
 
 ## Opening it again
+Open the log again once its checkpoints and readings have returned, and either its appends have too, or any of its calls has failed with `:disk_failed`. Nobody is told that while one of the log's writes has yet to return. A caller whose deadline passes first is told `:canceled`, and the log still stops.
+
 After a failed flush, a file may have bytes that read back but that no later flush will save, and a power cut would lose every roll after them. So the log cuts off a batch whose flush fails. In case it couldn't, or the program was killed first, **each opening copies the log to a new file,** which takes the old one's place.
 
 If the disk is full, or won't take the copy for any other reason, the log still opens in its old file, and its `is_in_new_file` is false. See Limits for what to do then.
@@ -213,7 +215,8 @@ Below, a record is *safe* once the log counts it as flushed. A *batch* is the re
 - Before it hands anything over, it has found any summary and every safe record after it, just as a recovery would.
 - If it succeeds, it has handed over all of its copy, once each and in order, with any summary first. **That the copy holds just what you asked for, under the right numbers, is only tested.** So is the number that it returns.
 - It hands over nothing for a number beyond the last safe record. It only succeeds then for the very next number, and returns that.
-- If its copying fails with `:disk_failed`, the log has stopped. Copying that succeeds has neither paused the lanes nor stopped the log.
+- If its copying fails with `:disk_failed`, the log has stopped. Copying never pauses the lanes, and doesn't stop the log if it succeeds.
+- If it finds the disk bad while a batch has a leader, the log stops as that batch ends, and not before. The same goes for a checkpoint that you haven't yet answered.
 
 **The format** (proofs/round_trip.stet, proofs/damage.stet, proofs/heads.stet)
 - A recovery finds the records that were written. Those that are written after any recovery come back after just those that it found, and its truncation loses none.
@@ -232,7 +235,7 @@ The model follows one log from a recovery to the next power cut, with its calls 
 - They don't say that a checkpoint or a reading succeeds when it should, or which error it fails with. That's only tested.
 - They say nothing of how a call ends if a panic or a limit stops it. Only the parser of a fragment is proved never to panic.
 - They assume that the disk keeps the promises in storage.stet, that the runtime's lock works, and that your closures don't use the log or its disk. A reading's closures that do use the log are only tested. The proofs about `open`, `recover`, `checkpoint` and `read_from` are checked for the closures that this project passes.
-- They assume that only one log changes the disk. **An append may still be writing after its log has stopped,** so let every append return before you open the log again. Otherwise acknowledged records can be lost, as REVIEWS.md shows.
+- They assume that only one log changes the disk. What happens from one opening to the next, with no power cut between, is only tested.
 
 ## What's only tested
 That real threads keep the rules in NOTES.md from end to end is tested. So is that no lane waits forever, how long a timekeeper waits, that busy lanes share flushes, what a cancel, a panic or a limit does, which failures of a checkpoint or a reading stop the log, how its whole file compares in size with a fresh log, and the simulated disk.

@@ -100,6 +100,9 @@ fn replay_covered<State, E>(
     }
   }
 
+  // It never stops the log under a leader.
+  claim Wal.stop never called
+
   claim Storage.truncate never called and Storage.create_spare never called
   claim Storage.promote_spare never called and Storage.remove_spare never called
 
@@ -155,34 +158,28 @@ fn read_last_checkpoint(end: Size) -> Checkpoint? fails Error {
   read_checkpoint(end) catch CheckpointError(_) { fail :disk_failed(damaged_head) }
 }
 
-// Even if a panic or a limit cuts the wait for the leader short, the lanes aren't left paused.
-unique type Stopping { reason: Text } cleanup Wal.stop(reason)
-
-// Stops the log if the disk has failed, and returns the error. A lane that's told so may open the
-// log again at once, so any leader has to be done with the disk first.
+// Has the log stop if the disk has failed, and returns the error to fail with. A caller that's told
+// so may open the log again at once, so it's only told once any leader is done with the disk.
 fn give_up(error: Error, waits: Waits) -> Error {
   claim if result is :disk_failed(_) {
     Wal.begin_stopping called
-      and after Wal.begin_stopping() returned _ { last Wal.has_leader returned false }
+      and after Wal.begin_stopping(_) returned _ { last Wal.has_leader returned false }
   }
 
-  // Nothing lifts this pause, so the lanes depend on the stop.
-  claim after Wal.begin_stopping() returned _ { Wal.stop called }
-
-  if error is :disk_failed(reason) {
-    stopping = Stopping { reason }
-    Wal.begin_stopping()
-    _ = as_cleanup(() => pause_lanes(waits))
-    _ = take stopping
-  }
-
-  error
+  :disk_failed(reason) = error else return error
+  Wal.begin_stopping(reason)
+  if wait_for_leader(waits) { error } else { :canceled }
 }
 
-// Lets no new batch start, and waits for any that's under way. Returns false if it's canceled.
+// Waits for any batch that's under way. Returns false if it's canceled.
+fn wait_for_leader(waits: Waits) -> Bool {
+  waits.batch_ended.wait_until(forever, () => not Wal.has_leader())
+}
+
+// The same, but first lets no new batch start.
 fn pause_lanes(waits: Waits) -> Bool {
   Wal.pause()
-  waits.batch_ended.wait_until(forever, () => not Wal.has_leader())
+  wait_for_leader(waits)
 }
 
 // Lets no new reading use the file, and waits for any that are. Returns false if it's canceled.
@@ -215,8 +212,8 @@ fn rearrange(new_head: [u8], covered: Tail, waits: Waits) fails Error {
   claim if succeeds { Wal.resume called }
 
   // If it's told to lead those who waited, it does so as `append` does.
-  claim before Wal.take_batch { last Wal.resume returned true }
-  claim after Wal.resume(_) returned true { Wal.finish_batch called or Wal.stop called }
+  claim before Wal.take_batch { last Wal.resume returned some(_) }
+  claim after Wal.resume(_) returned some(_) { Wal.finish_batch called or Wal.stop called }
   claim before Storage.write(at, bytes) {
     last Wal.take_batch returned batch and at == batch.at and bytes == batch.written().bytes
   }
@@ -246,9 +243,9 @@ fn rearrange(new_head: [u8], covered: Tail, waits: Waits) fails Error {
     fail e
   }
 
-  has_batch = Wal.resume(size)
+  first_waiting = Wal.resume(size)
   rearranging.cancel_cleanup()
-  if has_batch { lead(waits) }
+  if first_waiting is some(number) { lead(number, waits) }
 }
 
 spec fn spare_bytes() -> [u8] { Storage.write_spare.calls.flat_map(call => call.args.bytes) }
@@ -362,10 +359,19 @@ internal fn Log.begin_checkpoint(edit self) -> (Covered, Waits) fails Error | Ch
   (Covered { count: @queue.safe, tail: @queue.safe_tail() }, @waits)
 }
 
-internal fn Log.begin_stopping(edit self) {
-  claim @is_stopping and identical(@queue, old @queue)
+// Stops the log now, or if it has a leader, as soon as that has finished its batch.
+internal fn Log.begin_stopping(edit self, reason: Str) uses tasks {
+  claim @reason_to_stop is not none
+  claim if old @queue.phase is :led {
+    identical(@queue, old @queue)
+  } else {
+    identical(@queue, after_stop(old @queue, reason)) and Waits.wake_lanes(@waits) called
+  }
 
-  @is_stopping = true
+  if @reason_to_stop is none { @reason_to_stop = reason }
+  if @queue.phase is :led { return }
+  @queue.stop(reason)
+  @waits.wake_lanes()
 }
 
 internal fn Log.raise_barrier(edit self) {
@@ -401,22 +407,24 @@ internal fn Log.paused_tail(self) -> Tail fails Error {
   @queue.safe_tail()
 }
 
-internal fn Log.resume(edit self, size: Size) -> Bool {
-  claim identical((@queue, result), after_resume(old @queue, size))
+// If records are waiting, this returns the first one's number, and the caller has to lead them.
+internal fn Log.resume(edit self, size: Size) -> Size? {
+  claim identical((@queue, result is not none), after_resume(old @queue, size))
+  claim if result is some(number) { @queue.in_charge == number }
 
-  @queue.resume(size)
+  if @queue.resume(size) { @queue.safe } else { none }
 }
 
 internal fn Log.end_checkpoint(edit self) uses tasks {
   claim not @is_checkpointing
   claim identical(@turns, after_lower_barrier(old @turns)) and Waits.wake_next_turn(@waits) called
-  claim identical(@queue, if @is_stopping { old @queue } else { after_unpause(old @queue) })
-  claim if old @queue.is_paused and not @is_stopping { Waits.wake_lanes(@waits) called }
+  claim identical(@queue, after_unpause(old @queue))
+  claim if old @queue.is_paused { Waits.wake_lanes(@waits) called }
 
   @is_checkpointing = false
   @turns.lower_barrier()
   @waits.wake_next_turn()
-  if @queue.is_paused and not @is_stopping {
+  if @queue.is_paused {
     @queue.unpause()
     @waits.wake_lanes()
   }

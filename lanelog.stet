@@ -51,9 +51,8 @@ pub unique port type Log {
   turns: Turns = Turns.new(),
   waits: Waits,
   is_checkpointing: Bool = false,
-  // A reading or a checkpoint has found the disk bad, and will stop the log once it has no leader.
-  // The end of a checkpoint mustn't lift that pause.
-  is_stopping: Bool = false,
+  // What a reading or a checkpoint has found wrong with the disk.
+  reason_to_stop: Text? = none,
   pub readonly recovery: Recovery,
   // How many records the recovered summary stood for, or 0 if there was none.
   pub readonly summarized: Size,
@@ -75,7 +74,14 @@ pub unique port type Log {
     identical(@turns, old @turns)
   }
 
-  claim every method except [begin_stopping] { @is_stopping == old @is_stopping }
+  // A log with a reason to stop only goes on for as long as it has a leader.
+  claim if @reason_to_stop is not none { @queue.phase is :led | :stopped(_) }
+  claim every method except [begin_stopping] { @reason_to_stop == old @reason_to_stop }
+
+  // Only a leader's own steps end its batch, so nobody else can stop the log while it's writing.
+  claim every method except [finish_batch, abandon_batch, stop] {
+    if old @queue.phase is :led { @queue.phase is :led }
+  }
 
   // Lanes are woken on the key that they wait on.
   claim every method { identical(@waits, old @waits) }
@@ -555,7 +561,9 @@ pub fn append(record: [u8]) -> Size fails Error uses Wal, storage.Storage, tasks
       or disk_ends_elsewhere()
   }
 
-  claim not Wal.stop called or not disk_has_worked() or disk_ends_elsewhere()
+  claim (not Wal.stop called and not Wal.abandon_batch called)
+    or not disk_has_worked()
+    or disk_ends_elsewhere()
 
   // Nor does it give up on a record for no reason. `Log.add` only fails if the log has stopped.
   claim if fails :canceled {
@@ -575,7 +583,7 @@ pub fn append(record: [u8]) -> Size fails Error uses Wal, storage.Storage, tasks
     step = match step {
       some(:acknowledge) => return number
       some(:lead) => {
-        lead(waits)
+        lead(number, waits)
         return number
       }
       some(:keep_time) => keep_time(number, waits)
@@ -609,11 +617,11 @@ fn keep_time(number: Size, waits: Waits) -> Step? {
 }
 
 // If a panic or a limit stops the leader, this keeps the others from waiting for it forever.
-unique type Leadership {} cleanup Wal.stop("a flush was abandoned")
+unique type Leadership { number: Size } cleanup Wal.abandon_batch(number)
 
-// Flushes every record that's been added so far, or else stops the log.
-fn lead(waits: Waits) fails Error {
-  leadership = Leadership {}
+// Flushes every record that's been added so far, of which `number` is one, or else stops the log.
+fn lead(number: Size, waits: Waits) fails Error {
+  leadership = Leadership { number }
 
   // Any other tasks on this thread that are about to append can still join the batch.
   _ = tasks.sleep(0s)
@@ -631,6 +639,7 @@ fn lead(waits: Waits) fails Error {
   leadership.cancel_cleanup()
 }
 
+const abandoned = "a flush was abandoned"
 const ends_elsewhere = "it doesn't end where the log does"
 
 fn commit_batch() fails Error {
@@ -709,9 +718,26 @@ internal fn Log.take_batch(edit self) -> Batch {
 }
 
 internal fn Log.finish_batch(edit self, checksum: u64) {
-  claim identical(@queue, after_finish_batch(old @queue, checksum))
+  spec finished = after_finish_batch(old @queue, checksum)
+  claim identical(
+    @queue,
+    if @reason_to_stop is some(reason) { after_stop(finished, reason) } else { finished },
+  )
 
   @queue.finish_batch(checksum)
+  if @reason_to_stop is some(reason) { @queue.stop(reason) }
+}
+
+// Stops the log, unless this record's batch has finished. The next leader may be writing then.
+internal fn Log.abandon_batch(edit self, number: Size) uses tasks {
+  claim identical(
+    @queue,
+    if number < @queue.safe { old @queue } else { after_stop(old @queue, abandoned) },
+  )
+  claim Waits.wake_lanes(@waits) called
+
+  if number >= @queue.safe { @queue.stop(abandoned) }
+  @waits.wake_lanes()
 }
 
 internal fn Log.stop(edit self, reason: Str) uses tasks {

@@ -23,7 +23,7 @@ fn count_step() {
 type StoppedLane {}
 
 StoppedLane is Wal {
-  forward add, flushes, abandon_gathering, stop
+  forward add, flushes, abandon_gathering, abandon_batch, stop
   forward begin_checkpoint, pause, has_leader, paused_tail, resume, end_checkpoint
   forward begin_stopping, raise_barrier, may_replace
   forward safe_records, begin_reading, may_read, end_reading
@@ -86,7 +86,7 @@ test "at whichever step a timekeeper is stopped, the lane that waits on it gets 
 type StoppedLeader {}
 
 StoppedLeader is Wal {
-  forward add, flushes, abandon_gathering, stop
+  forward add, flushes, abandon_gathering, abandon_batch, stop
   forward is_gathering, end_gathering, next_step, take_batch
   forward begin_checkpoint, pause, has_leader, paused_tail, resume, end_checkpoint
   forward begin_stopping, raise_barrier, may_replace
