@@ -1,0 +1,47 @@
+// A reading or a checkpoint gives up in the middle of a call, on a disk that works.
+
+import lanelog { Wal }
+import tasks
+import ../plain { image_of }
+import ../simulated_disk { Drive, Platter, SimulatedDisk }
+import ../storage { Storage }
+import ./handed { checkpoint, expect_no_new_spare, open, read_from, rolls, shown }
+
+const drive = Drive { flush_time: 1ms }
+
+with Platter = SimulatedDisk.new(image_of(rolls(["7", "2"])).bytes), Storage = drive
+
+// Passes calls on to the disk, except that these two take time, and fail if they're interrupted.
+data Touchy {
+  size_time: Duration = 0s,
+  read_time: Duration = 1s,
+  interrupted_read: Storage.read = :failed("interrupted"),
+}
+
+Touchy is Storage {
+  forward write, truncate, flush
+  forward create_spare, write_spare, flush_spare, promote_spare, remove_spare, flush_folder
+
+  fn size(self) -> Storage.size {
+    if tasks.sleep(@size_time) is :woke { Storage.size() } else { :failed("interrupted") }
+  }
+
+  fn read(self, at: Size, count: Size) -> Storage.read {
+    if tasks.sleep(@read_time) is :woke { Storage.read(at, count) } else { @interrupted_read }
+  }
+}
+
+fn go_through_log(is_checkpoint: Bool) -> Size {
+  if is_checkpoint { checkpoint("B").0 } else { read_from(0).0 }
+}
+
+test "a deadline during a read ends only that reading or checkpoint" with Wal = open() {
+  is_checkpoint = each(false, true)
+  with Storage = Touchy {} {
+    expect tasks.limit_waits(500ms, () => go_through_log(is_checkpoint)) fails :canceled
+    expect_no_new_spare()
+    expect Storage.write never called and Storage.truncate never called
+    expect lanelog.append("X") == 2
+    expect read_from(0) == (3, shown([("7", 0), ("2", 1), ("X", 2)]))
+  }
+}
