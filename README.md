@@ -142,6 +142,8 @@ A reading copies all that it will hand over before it calls your code, so **it n
 
 If your code fails, panics or is canceled, only that reading ends. If the disk fails, or the reading finds a safe record or summary damaged, it hands over nothing, fails with `:disk_failed` and stops the log. A stopped log refuses every reading.
 
+If a read or a request for the size fails once the reading is canceled or past its deadline, it fails with `:canceled` instead, and the log carries on. So does a checkpoint that you haven't yet answered.
+
 ## A disk of your own
 Provide the port in storage.stet, which says just what each call promises. It takes two files in one folder: the log's, which has to exist even if it's empty, and a spare that replaces it at each opening and checkpoint. A provider from before there were checkpoints needs the calls after the first row.
 

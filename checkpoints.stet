@@ -124,7 +124,7 @@ fn replay_covered<State, E>(
     }
 
     if is_lane_canceled() { fail Error.canceled }
-    blocks = read_blocks(at, end) catch e { fail give_up(e, waits) }
+    blocks = read_blocks(at, end) catch e { fail give_up(unless_canceled(e), waits) }
     prove every disk: List<u8> {
       if disk.size == end and reads_came_from(disk) {
         next = reader.scan().over(blocks)
@@ -154,8 +154,19 @@ const damaged_record = "a safe record is damaged"
 const damaged_head = "the summary is damaged"
 
 fn read_last_checkpoint(end: Size) -> Checkpoint? fails Error {
-  if disk_size() < end { fail :disk_failed(ends_elsewhere) }
-  read_checkpoint(end) catch CheckpointError(_) { fail :disk_failed(damaged_head) }
+  size = disk_size() catch e { fail unless_canceled(e) }
+  if size < end { fail :disk_failed(ends_elsewhere) }
+  read_checkpoint(end) catch e {
+    match e {
+      Error(failed_read) => fail unless_canceled(failed_read)
+      CheckpointError(_) => fail :disk_failed(damaged_head)
+    }
+  }
+}
+
+// A working disk may report a call as failed when it was only interrupted.
+fn unless_canceled(error: Error) -> Error {
+  if is_lane_canceled() { :canceled } else { error }
 }
 
 // Has the log stop if the disk has failed, and returns the error to fail with. A caller that's told
