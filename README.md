@@ -75,12 +75,17 @@ fn Score.replay(edit self, roll: [u8]) { @pins += roll[0] }
 
 fn Score.summary(self) -> List<u8> { concat([@pins.le_bytes()]) }
 
+fn take_checkpoint() {
+  count = lanelog.checkpoint(Score {}, Score.restore, Score.replay, Score.summary)
+  Console.print("the summary stands for {count} rolls")
+}
+
 fn main() {
   with Platter = SimulatedDisk.new([]), Storage = Drive { flush_time: 1ms } {
     with Wal = lanelog.open(_ => {}) {
       _ = lanelog.append([7])
       _ = lanelog.append([2])
-      _ = lanelog.checkpoint(Score {}, Score.restore, Score.replay, Score.summary)  // Returns 2.
+      take_checkpoint()  // the summary stands for 2 rolls
       _ = lanelog.append([9])
     }
 

@@ -38,4 +38,10 @@ fn main() {
 END
 }
 
+example 'Checkpoints' | expect_output 'the summary stands for 2 rolls
+18 pins, from 2 + 1 rolls'
+expect_panic_is_contained 'Checkpoints' 'take_checkpoint()'
+
+example 'Catching up' | expect_output '7 pins from 1 rolls
+18 pins from 3 rolls'
 expect_panic_is_contained 'Catching up' 'var screen = Screen {}; screen.catch_up()'
