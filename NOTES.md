@@ -47,5 +47,5 @@ The limits that the owner has settled are in README.md.
 - A reading from the number just after the last safe record doesn't use the disk. Any other that isn't refused checks the summary and every safe record, even those before the number asked for.
 - A reading stops the log if a call of the disk fails before it's canceled, or if it finds a safe record or summary damaged. It hands over nothing then. A stopped log refuses all readings with `:disk_failed`, but one that has already copied its records goes on handing them over.
 - If a reading or a checkpoint finds the disk bad while a batch is under way, that batch goes on, and the log stops as it ends. The caller waits for that, and fails with `:canceled` if its cancel or deadline comes first.
-- If the program fails, panics or is canceled, only its own reading ends. A canceled one is handed nothing more, and fails with `:canceled`, even if it has had its last record.
+- If the program fails, is canceled, or panics inside `tasks.isolated`, only its own reading ends. A canceled one is handed nothing more, and fails with `:canceled`, even if it has had its last record.
 - Once the program has answered, a checkpoint waits for the readings that are copying from the disk, while the lanes go on. If it's stopped then, nothing changes. Readings that come meanwhile wait for that one checkpoint, and may be handed its summary.

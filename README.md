@@ -66,6 +66,7 @@ Give the log a state to start from, and say how to restore it from a summary, re
 import alley/lanelog { Wal }
 import alley/lanelog/simulated_disk { Drive, Platter, SimulatedDisk }
 import alley/lanelog/storage { Storage }
+import tasks
 
 type Score { pins: u64 = 0 }
 
@@ -76,7 +77,13 @@ fn Score.replay(edit self, roll: [u8]) { @pins += roll[0] }
 fn Score.summary(self) -> List<u8> { concat([@pins.le_bytes()]) }
 
 fn take_checkpoint() {
-  count = lanelog.checkpoint(Score {}, Score.restore, Score.replay, Score.summary)
+  count = tasks.isolated(() => {
+    lanelog.checkpoint(Score {}, Score.restore, Score.replay, Score.summary)
+  }) catch tasks.StopReport(report) {
+    Log.line("the checkpoint was stopped: {report}")
+    return
+  }
+
   Console.print("the summary stands for {count} rolls")
 }
 
@@ -98,7 +105,7 @@ fn main() {
 
 **Start a checkpoint from an empty state, as a recovery does, and not from the live one.** The log hands it just the records that the summary will cover.
 
-Appends only wait after `summarize` has returned, while the summary and the later records go to a new file, which takes two flushes. That file is at most about 5 KB larger than a fresh log of them would be. If your code fails, panics or is canceled, nothing changes. If the disk fails, or the checkpoint finds a safe record or summary damaged, it fails with `:disk_failed` and the log stops. **A checkpoint that fails after your answer may still come back.**
+Appends only wait after `summarize` has returned, while the summary and the later records go to a new file, which takes two flushes. That file is at most about 5 KB larger than a fresh log of them would be. If your code fails, panics or is canceled, nothing changes. But **a panic ends the whole program unless the checkpoint is inside `tasks.isolated`,** as it is above. If the disk fails, or the checkpoint finds a safe record or summary damaged, it fails with `:disk_failed` and the log stops. **A checkpoint that fails after your answer may still come back.**
 
 ## Catching up
 A screen asks for the records from the first one that it missed. Any number of threads may do that while the others append.
@@ -107,6 +114,7 @@ A screen asks for the records from the first one that it missed. Any number of t
 import alley/lanelog { Wal }
 import alley/lanelog/simulated_disk { Drive, Platter, SimulatedDisk }
 import alley/lanelog/storage { Storage }
+import tasks
 
 type Screen { pins: u64 = 0, next: Size = 0 }
 
@@ -116,15 +124,23 @@ fn Screen.restore(edit self, summary: [u8], count: Size) {
   @next = count
 }
 
-// The screen keeps its own place, so a reading that ends early never makes it count a roll twice.
 fn Screen.show(edit self, roll: [u8], number: Size) {
   @pins += roll[0]
   @next = number + 1
 }
 
+// An isolated call can't change what it captures, so it reads into a copy of the screen.
 fn Screen.catch_up(edit self) {
-  next = lanelog.read_from(@next, edit self, Screen.restore, Screen.show)
-  Console.print("{@pins} pins from {next} rolls")
+  self = tasks.isolated(() => {
+    var screen = self
+    _ = lanelog.read_from(@next, edit screen, Screen.restore, Screen.show)
+    screen
+  }) catch tasks.StopReport(report) {
+    Log.line("the screen was stopped: {report}")
+    return
+  }
+
+  Console.print("{@pins} pins from {@next} rolls")
 }
 
 fn main() {
@@ -145,7 +161,7 @@ fn main() {
 
 A reading copies all that it will hand over before it calls your code, so **it needs memory for the records that it has missed.** However long your code then takes, no lane, checkpoint or other reading waits for it, and it may use the log itself. A checkpoint and a reading only wait for each other's work on the disk.
 
-If your code fails, panics or is canceled, only that reading ends. If the disk fails, or the reading finds a safe record or summary damaged, it hands over nothing, fails with `:disk_failed` and stops the log. A stopped log refuses every reading.
+If your code fails or is canceled, only that reading ends. **The same goes for a panic only if the reading is inside `tasks.isolated`,** and you catch its `StopReport` as above. Otherwise it ends the whole program. If the disk fails, or the reading finds a safe record or summary damaged, it hands over nothing, fails with `:disk_failed` and stops the log. A stopped log refuses every reading.
 
 If a read or a request for the size fails once the reading is canceled or past its deadline, it fails with `:canceled` instead, and the log carries on. So does a checkpoint that you haven't yet answered.
 

@@ -17,7 +17,7 @@ part of lanelog
 //
 // If this fails before then, the disk is unchanged, and otherwise the checkpoint may or may not
 // come back. If the log itself fails with `:disk_failed`, it has stopped. That includes finding
-// damage.
+// damage. To keep a panic in the closures from ending the program, call this in `tasks.isolated`.
 pub fn checkpoint<State, E>(
   take state: State,
   restore: fn(edit State, [u8], Size) fails E,

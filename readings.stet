@@ -20,8 +20,9 @@ TooFarAhead is Shown {
 // Any number of threads may read at once, and the closures may take as long as they like. All that
 // they're to be handed is held in memory meanwhile.
 //
-// If the closures fail, panic or are canceled, only this reading ends. If the log itself fails with
-// `:disk_failed`, it has stopped, and nothing was handed over. That includes finding damage.
+// If the closures fail or are canceled, only this reading ends. For that to be so of a panic, call
+// this inside `tasks.isolated`. If the log itself fails with `:disk_failed`, it has stopped, and
+// nothing was handed over. That includes finding damage.
 pub fn read_from<State, E>(
   first: Size,
   edit state: State,
