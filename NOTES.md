@@ -1,9 +1,7 @@
 # Notes
 
 ## Open questions
-- May a reading hold all that it hands over in memory? The ticket doesn't say what happens when a checkpoint frees records that a slow screen has yet to be handed. For now a reading copies them first, so that it misses none and no checkpoint waits for a screen. The other way is to read a little at a time, and have checkpoints wait for the slowest screen.
-
-The limits that the owner has settled are in README.md.
+None. The limits that the owner has settled are in README.md.
 
 ## Rules that must always hold
 1. A roll that I was told is safe comes back after any power cut. It's either covered by the checkpoint or replayed after it: never both, and never neither.

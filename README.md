@@ -159,7 +159,7 @@ fn main() {
 }
 ```
 
-A reading copies all that it will hand over before it calls your code, so **it needs memory for the records that it has missed.** However long your code then takes, no lane, checkpoint or other reading waits for it, and it may use the log itself. A checkpoint and a reading only wait for each other's work on the disk.
+A reading copies all that it will hand over before it calls your code, so **it needs memory for the records that it has missed.** However long your code then takes on its own thread, no lane, checkpoint or other reading waits for it, and it may use the log itself. A checkpoint and a reading only wait for each other's work on the disk.
 
 If your code fails or is canceled, only that reading ends. **The same goes for a panic only if the reading is inside `tasks.isolated`,** and you catch its `StopReport` as above. Otherwise it ends the whole program. If the disk fails, or the reading finds a safe record or summary damaged, it hands over nothing, fails with `:disk_failed` and stops the log. A stopped log refuses every reading.
 
@@ -190,6 +190,12 @@ Provide the port in storage.stet, which says just what each call promises. It ta
 - **A log isn't tied to its disk.** It writes to whichever `Storage` is nearest, and stops if that doesn't end where the log does. It can't tell apart two disks of the same size, such as two empty ones, or notice a second log that writes at the same moment.
 - **The checksum is no defense against an attacker.** It has 64 bits, so random damage has about one chance in 2^64 of passing. But a record can be crafted so that it passes after some chosen damage, even one flipped bit in its size.
 - **One lane's panic or limit can stop the log for all.** It does if that lane has been told to lead a flush, even before it has written anything. Nothing that was acknowledged is lost, but the log has to be opened again.
+- **Once a recovery has cut off damaged records, their numbers are given out again,** so screens have to start afresh.
+- **A reading may hold all that it hands over in memory.**
+- **Many screens slow the lanes,** unless checkpoints keep the log short.
+- **A screen that computes on a lane's thread can hold up every lane.**
+- **A checkpoint needs free room,** so it can't rescue a full disk.
+- **The log's file mustn't be a symbolic link.** An opening or a checkpoint would replace the link, and leave its target stale.
 
 ## Speed
 In bench/busy_night.stet, forty threads log 600,000 rolls with flushes of 0.1 ms, and recover the whole log after each of three power cuts and again at the end:
