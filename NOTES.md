@@ -29,6 +29,7 @@ None. The limits that the owner has settled are in README.md.
 - If `restore` or `replay` fails, opening fails in the same way, and truncates and removes nothing.
 - Opening goes on in the old file if creating, writing or flushing its copy fails. Any other failed call fails it with `:disk_failed`, as does finding damage in what it has just replayed when it copies that.
 - A read that comes up short counts as a failed call.
+- A cancel only counts once it has reached its task, at a wait. So one that's sent while a read blocks the thread doesn't excuse that read's failure. A deadline counts at once.
 - Unless README.md has it count as a cancel, one failed call of the disk fails every append that's waiting, and all later ones, until the log is opened again. So does a disk that doesn't end where the log does, and a panic or a limit that stops an append once it's been told to lead a flush.
 - If a batch's flush fails, the log tries to cut that batch off the file before anyone is told.
 - An append that's already canceled adds nothing. One that's canceled while it waits fails with `:canceled`, and its record goes out with the next flush.

@@ -129,7 +129,8 @@ fn Screen.show(edit self, roll: [u8], number: Size) {
   @next = number + 1
 }
 
-// An isolated call can't change what it captures, so it reads into a copy of the screen.
+// An isolated call can't change what it captures, so it reads into a copy of the screen. If it ends
+// early, the screen stays as it was, and never counts a roll twice.
 fn Screen.catch_up(edit self) {
   self = tasks.isolated(() => {
     var screen = self
@@ -277,6 +278,8 @@ That real threads keep the rules in NOTES.md from end to end is tested. So is th
 - The power is cut at each call of the disk, with and without checkpoints and readings, and again during the next recovery or the appends after it.
 - Lanes and checkpoints run in simulated orders with disk faults, deadlines and panics, and on real threads at full size. A timekeeper is stopped at each of its steps.
 - Readings join them in simulated orders with disk faults, and on real threads. They're tried from every number of generated logs, and are canceled or panic at chosen moments.
+- Drawn callers with deadlines and panics meet failed reads during a slow write. Each call of a reading or an unanswered checkpoint is interrupted, however the disk reports that.
+- The checkpoint and the screen in this README are run as they're written, and made to panic.
 
 ## What's checked at run time
-Sums of sizes, the positions that sealing uses, that a lane only asks about a record that was added, that a batch is only taken while there's a leader or the log has stopped, that a checkpoint only takes the disk while the queue is paused and has no leader, that it leaves the log's end at the same place in a block, and that a reading meets a summary before any record.
+Sums of sizes, the positions that sealing uses, that a lane only asks about a record that was added, that a batch is only taken while there's a leader or the log has stopped, that a checkpoint only takes the disk while the queue is paused and has no leader, that it leaves the log's end at the same place in a block, that the bytes to be copied lie in order within the file, and that a reading meets a summary before any record.
