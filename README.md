@@ -229,7 +229,7 @@ Below, a record is *safe* once the log counts it as flushed. A *batch* is the re
 - It fails on a damaged summary, and truncates, creates and removes nothing then.
 - `open` fails on any checkpoint, and also truncates, creates and removes nothing. That it otherwise does what `recover` does is only tested.
 - `recover` flushes the file before it reads, and the folder before it hands over a summary. If it succeeds, it has flushed any truncation or rename, and left no spare file.
-- It puts those bytes in a new file, which is flushed before it's renamed. It only keeps the old file if the disk has refused the new one, and `is_in_new_file` says which.
+- It puts those bytes in a new file, which is flushed before it's renamed. It only keeps the old file if the disk has refused the new one, and `is_in_new_file` says which. That it does go on to open then is only tested.
 - It never writes to the old file, never reads past the end, and doesn't truncate or replace it after a read that failed or came up short.
 - Whatever the disk holds, it only fails if a call of the disk goes wrong, the summary is damaged, or `restore` or `replay` fails.
 

@@ -392,7 +392,8 @@ fn keep_only(start: Tail, end: Tail, file_size: Size) -> Bool fails Error {
   // All of that is flushed.
   claim after Storage.truncate(_) returned :done { Storage.flush called }
   claim if succeeds {
-    (every Storage.flush() returned answer { answer is :done })
+    (every Storage.truncate(_) returned answer { answer is :done })
+      and (every Storage.flush() returned answer { answer is :done })
       and (after Storage.promote_spare() returned _ { Storage.flush_folder returned :done })
       and after Storage.remove_spare() returned _ { Storage.flush_folder returned :done }
   }
