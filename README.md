@@ -222,7 +222,7 @@ Below, a record is *safe* once the log counts it as flushed. A *batch* is the re
 - A batch holds every record that was added since the last one, in order, including its leader's own. A record only becomes safe when its own batch ends.
 - There's one leader at a time. None starts while a checkpoint has paused the lanes, and nothing more becomes safe once the log has stopped.
 - By the time a leader returns, it has finished its batch or stopped the log, and has signaled the other lanes to wake. A lane that puts off a flush for others to join doesn't return while it's still put off.
-- `append` only stops the log if one of its calls of the disk has gone wrong, or the disk doesn't end where the log does. It only fails with `:disk_failed` then, or if the log has stopped. It only fails with `:canceled` if its task is canceled, or one of its waits was cut short.
+- `append` only stops the log if one of its calls of the disk has gone wrong, the disk doesn't end where the log does, or a reading or a checkpoint gave up on the disk during its batch. It only fails with `:disk_failed` in the first two cases, or if the log has stopped. It only fails with `:canceled` if its task is canceled, or one of its waits was cut short.
 
 **Recovering** (lanelog.stet, fragments.stet, head.stet)
 - If `recover` succeeds, it has found just the summary, the count and the records that the format defines. It keeps the bytes up to the last of them and no others, and the log writes and numbers on from there. Passing them to your `restore` and `replay` is only tested.
@@ -246,7 +246,7 @@ Below, a record is *safe* once the log counts it as flushed. A *batch* is the re
 - If it succeeds, it has handed over all of its copy, once each and in order, with any summary first. **That the copy holds just what you asked for, under the right numbers, is only tested.** So is the number that it returns.
 - It hands over nothing for a number beyond the last safe record. It only succeeds then for the very next number, and returns that.
 - If its copying fails with `:disk_failed`, the log has stopped. Copying never pauses the lanes, and doesn't stop the log if it succeeds.
-- If it finds the disk bad while a batch has a leader, the log stops as that batch ends, and not before. The same goes for a checkpoint that you haven't yet answered.
+- If it gives up on the disk while a batch has a leader, the log stops as that batch ends, and not before. The same goes for a checkpoint that's reading the records. That they do give up on a bad disk is only tested.
 
 **The format** (proofs/round_trip.stet, proofs/damage.stet, proofs/heads.stet)
 - A recovery finds the records that were written. Those that are written after any recovery come back after just those that it found, and its truncation loses none.
