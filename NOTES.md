@@ -30,7 +30,7 @@ None. The limits that the owner has settled are in README.md.
 - Opening goes on in the old file if creating, writing or flushing its copy fails. Any other failed call fails it with `:disk_failed`, as does finding damage in what it has just replayed when it copies that.
 - A read that comes up short counts as a failed call.
 - A cancel only counts once it has reached its task, at a wait. So one that's sent while a read blocks the thread doesn't excuse that read's failure. A deadline counts at once.
-- Unless README.md has it count as a cancel, one failed call of the disk fails every append that's waiting, and all later ones, until the log is opened again. So does a disk that doesn't end where the log does, and a panic or a limit that stops an append once it's been told to lead a flush.
+- Unless README.md has it count as a cancel, one failed call of the disk fails every append that's waiting, and all later ones, until the log is opened again. So does a disk that doesn't end where the log does, and a panic or a limit that stops an append after it's been told to lead a flush, and before its batch is safe.
 - If a batch's flush fails, the log tries to cut that batch off the file before anyone is told.
 - An append that's already canceled adds nothing. One that's canceled while it waits fails with `:canceled`, and its record goes out with the next flush.
 - If the first append of a batch is canceled while the others gather, the batch is flushed at once, and that append may succeed. If a panic or a limit stops it then, one of the others flushes the batch.

@@ -190,7 +190,7 @@ Provide the port in storage.stet, which says just what each call promises. It ta
 - **With no room for a copy, opening can't make up for every failed flush.** Unsaved bytes stay in the file if the program was killed just as its flush failed, the disk refused the cut too, the flushing lane was stopped or 5 s past a cancel or its deadline, or the flush was an opening's own. Later rolls could then be lost in a power cut. So if `is_in_new_file` is false, and a flush may have failed since the machine started, make room and open the log again before you append.
 - **A log isn't tied to its disk.** It writes to whichever `Storage` is nearest, and stops if that doesn't end where the log does. It can't tell apart two disks of the same size, such as two empty ones, or notice a second log that writes at the same moment.
 - **The checksum is no defense against an attacker.** It has 64 bits, so random damage has about one chance in 2^64 of passing. But a record can be crafted so that it passes after some chosen damage, even one flipped bit in its size.
-- **One lane's panic or limit can stop the log for all.** It does if that lane has been told to lead a flush, even before it has written anything. Nothing that was acknowledged is lost, but the log has to be opened again.
+- **One lane's panic or limit can stop the log for all.** It does if that lane has been told to lead a flush and hasn't finished it, even before it has written anything. Nothing that was acknowledged is lost, but the log has to be opened again.
 - **Once a recovery has cut off damaged records, their numbers are given out again,** so screens have to start afresh.
 - **A reading may hold all that it hands over in memory.**
 - **Many screens slow the lanes,** unless checkpoints keep the log short.
@@ -203,7 +203,7 @@ In bench/busy_night.stet, forty threads log 600,000 rolls with flushes of 0.1 ms
 
     stet build bench/busy_night.stet -o tmp/busy_night && tmp/busy_night
 
-On four quiet cores that takes about 4 s and 15,000 flushes, which is one for each round of forty rolls. A round spends 0.11 ms on its flush, and most of the other 0.15 ms on having the operating system wake the lanes, so a crowded virtual machine can be several times slower. Recovering all 600,000 takes about 70 ms, half of it for the copy.
+On four quiet cores that takes about 4 s and 15,000 flushes, which is one for each round of forty rolls. A round spends 0.11 ms on its flush, and most of the other 0.15 ms on having the operating system wake the lanes, so a crowded virtual machine can be several times slower. Recovering all 600,000 takes about 70 ms, half of it for the copy. On a real file, opening a log of 1 GB took 2 s and 13 MB.
 
 The peak is 46 MB. Of that, 34 MB is the log's 17 MB twice over, on the simulated disk and in what `cut_power` returns or an opening copies. The log itself holds only the records that are waiting for a flush.
 
