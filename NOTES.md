@@ -1,27 +1,20 @@
 # Notes
 
-## Open questions
-None. The limits that the owner has settled are in README.md.
-
 ## Rules that must always hold
-1. A roll that I was told is safe comes back after any power cut. It's either covered by the checkpoint or replayed after it: never both, and never neither.
+1. If I do as README.md says, a roll that I was told is safe comes back after any power cut, however often the log has been opened again and whatever stopped it before. It's either covered by the checkpoint or replayed after it: never both, and never neither.
 2. Rolls come back once each, in the order they were logged, with none missing in between.
-3. I never get back a roll that's damaged, unfinished or that nobody logged.
-4. Rolls logged after a recovery are just as safe, and nothing that a recovery cut off ever returns.
-5. A recovery that's interrupted, or can't read the disk, loses nothing.
-6. No lane waits forever: it's told that its roll is safe, or that the log has stopped. A checkpoint or a reading doesn't change that, however long the program takes over its summary or what it's handed.
-7. Busy lanes share flushes, so there are far fewer flushes than rolls.
-8. Wherever the power fails, I get back one whole checkpoint or none, never older than the last that I was told is safe.
-9. A summary covers exactly the records that its count says, and none that a cut could still have lost.
-10. Numbering never starts again.
-11. If a byte of a safe summary has changed, opening fails and changes nothing. So does `open` on any log with a checkpoint.
-12. Every roll that a reading hands me is safe, and has the number that its append returns.
-13. A reading hands me, in order, every roll from the number that I ask for on that was acknowledged before the call. I only get a summary in place of some if it already stands for the one that I ask for, and then it comes first.
-14. Reading changes nothing on the disk.
-15. If I do as README.md says, a roll that's acknowledged after I open the log again is as safe as any other, whatever stopped the log before.
-16. Opening the log again never gives out the number of an undamaged, acknowledged roll.
-17. Nobody is told that the disk has failed while one of that log's writes has yet to return.
-18. A screen that gives up never stops the lanes on a working disk.
+3. I never get back a roll that's damaged or unfinished, that nobody logged, or that a recovery has cut off.
+4. A recovery that's interrupted, or can't read the disk, loses nothing.
+5. No lane waits forever: it's told that its roll is safe, or that the log has stopped. A checkpoint or a reading doesn't change that, however long the program takes over its summary or what it's handed.
+6. Busy lanes share flushes, so there are far fewer flushes than rolls.
+7. Wherever the power fails, I get back one whole checkpoint or none, never older than the last that I was told is safe.
+8. A summary covers exactly the records that its count says, and none that a cut could still have lost.
+9. Numbering never starts again, and the number of an undamaged, acknowledged roll is never given out again.
+10. If a byte of a safe summary has changed, opening fails and changes nothing. So does `open` on any log with a checkpoint.
+11. A reading hands me, in order, every roll from the number that I ask for on that was acknowledged before the call. Each roll that it hands me is safe, and has the number that its append returns. I only get a summary in place of some if it already stands for the one that I ask for, and then it comes first.
+12. Reading changes nothing on the disk.
+13. Nobody is told that the disk has failed while one of that log's writes has yet to return.
+14. A screen that gives up never stops the lanes on a working disk.
 
 ## Other rules
 - A record or a summary may be empty, and has no limit on its size. An empty summary differs from none.
