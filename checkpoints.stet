@@ -150,9 +150,6 @@ fn replay_covered<State, E>(
   reader.visited
 }
 
-const damaged_record = "a safe record is damaged"
-const damaged_head = "the summary is damaged"
-
 fn read_last_checkpoint(end: Size) -> Checkpoint? fails Error {
   size = disk_size() catch e { fail unless_canceled(e) }
   if size < end { fail :disk_failed(ends_elsewhere) }
