@@ -150,8 +150,6 @@ fn lead(number: Size, waits: Waits) fails Error {
   leadership.cancel_cleanup()
 }
 
-const abandoned = "a flush was abandoned"
-
 fn commit_batch() fails Error {
   batch = Wal.take_batch()
   at = batch.at
@@ -233,24 +231,4 @@ internal fn Log.finish_batch(edit self, checksum: u64) {
 
   @queue.finish_batch(checksum)
   if @reason_to_stop is some(reason) { @queue.stop(reason) }
-}
-
-// Stops the log, unless this record's batch has finished. The next leader may be writing then.
-internal fn Log.abandon_batch(edit self, number: Size) uses tasks {
-  claim identical(
-    @queue,
-    if number < @queue.safe { old @queue } else { after_stop(old @queue, abandoned) },
-  )
-  claim Waits.wake_lanes(@waits) called
-
-  if number >= @queue.safe { @queue.stop(abandoned) }
-  @waits.wake_lanes()
-}
-
-internal fn Log.stop(edit self, reason: Str) uses tasks {
-  claim identical(@queue, after_stop(old @queue, reason))
-  claim Waits.wake_lanes(@waits) called
-
-  @queue.stop(reason)
-  @waits.wake_lanes()
 }

@@ -71,120 +71,7 @@ pub fn checkpoint<State, E>(
 // However a checkpoint ends, this lets lanes and readings carry on, and another checkpoint begin.
 unique type Checkpointing {} cleanup Wal.end_checkpoint()
 
-// The records that a checkpoint or a reading covers: how many there have ever been, and where they
-// end.
-pub data Covered { count: Size, tail: Tail }
-
-// Returns the records that it handed to `replay`. Only the log's own failures stop it, even if the
-// program fails with the same type.
-fn replay_covered<State, E>(
-  edit state: State,
-  restore: fn(edit State, [u8], Size) fails E,
-  replay: fn(edit State, [u8]) fails E,
-  covered: Covered,
-  waits: Waits,
-) -> ProofOnly<List<List<u8>>> fails Error | E {
-  // It hands over just what a recovery would find in the safe bytes, and that's all of the records.
-  claim before hand_over_summary(_, _, found) {
-    every disk: List<u8> {
-      if disk.size == covered.tail.size and reads_came_from(disk) { found.is_on(disk) }
-    }
-  }
-
-  claim every disk: List<u8> {
-    if succeeds and disk.size == covered.tail.size and reads_came_from(disk) {
-      not format.is_damaged(disk)
-        and (hand_over_summary called or not format.has_checkpoint(disk))
-        and result == format.replayed(disk).records
-        and format.summarized(disk) + result.size == covered.count
-    }
-  }
-
-  // It never stops the log under a leader.
-  claim Wal.stop never called
-
-  claim Storage.truncate never called and Storage.create_spare never called
-  claim Storage.promote_spare never called and Storage.remove_spare never called
-
-  end = covered.tail.size
-  var summarized: Size = 0, start = Tail {}
-  if (read_last_checkpoint(end) catch e { fail give_up(e, waits) }) is some(found) {
-    hand_over_summary(edit state, restore, found)
-    summarized = found.count
-    start = found.start
-  }
-
-  var reader = fragments.Reader.new(start), at = start.size
-  while at < end {
-    invariant reader.scan().at == at and at <= end
-    invariant every disk: List<u8> {
-      if disk.size == end and reads_came_from(disk) {
-        reader.scan().over(disk[at..]).found == format.replayed(disk)
-      }
-    }
-
-    if is_lane_canceled() { fail Error.canceled }
-    blocks = read_blocks(at, end) catch e { fail give_up(unless_canceled(e), waits) }
-    prove every disk: List<u8> {
-      if disk.size == end and reads_came_from(disk) {
-        next = reader.scan().over(blocks)
-        rest = disk[at + blocks.size..]
-        format.replayed(disk)
-          == if next.at == at + blocks.size { next.over(rest).found } else { next.found }
-      }
-    } by {
-      if disk.size == end and reads_came_from(disk) {
-        reads_in_parts(reader.scan(), blocks, disk[at + blocks.size..])
-      }
-    }
-
-    if not reader.read(blocks, record => replay(edit state, record)) { break }
-    at += blocks.size
-  }
-
-  // A recovery would take this for a torn tail, but here it's known that there's more.
-  if reader.tail != covered.tail or summarized + reader.records != covered.count {
-    fail give_up(:disk_failed(damaged_record), waits)
-  }
-
-  reader.visited
-}
-
-fn read_last_checkpoint(end: Size) -> Checkpoint? fails Error {
-  size = disk_size() catch e { fail unless_canceled(e) }
-  if size < end { fail :disk_failed(ends_elsewhere) }
-  read_checkpoint(end) catch e {
-    match e {
-      Error(failed_read) => fail unless_canceled(failed_read)
-      CheckpointError(_) => fail :disk_failed(damaged_head)
-    }
-  }
-}
-
-// A working disk may report a call as failed when it was only interrupted.
-fn unless_canceled(error: Error) -> Error {
-  if is_lane_canceled() { :canceled } else { error }
-}
-
-// Has the log stop if the disk has failed, and returns the error to fail with. A caller that's told
-// so may open the log again at once, so it's only told once any leader is done with the disk.
-fn give_up(error: Error, waits: Waits) -> Error {
-  claim if result is :disk_failed(_) {
-    Wal.begin_stopping called
-      and after Wal.begin_stopping(_) returned _ { last Wal.has_leader returned false }
-  }
-
-  :disk_failed(reason) = error else return error
-  Wal.begin_stopping(reason)
-  if wait_for_leader(waits) { error } else { :canceled }
-}
-
-// Waits for any batch that's under way. Returns false if it's canceled.
-fn wait_for_leader(waits: Waits) -> Bool {
-  waits.batch_ended.wait_until(forever, () => not Wal.has_leader())
-}
-
-// The same, but first lets no new batch start.
+// Lets no new batch start, and waits for any that's under way. Returns false if it's canceled.
 fn pause_lanes(waits: Waits) -> Bool {
   Wal.pause()
   wait_for_leader(waits)
@@ -256,8 +143,6 @@ fn rearrange(new_head: [u8], covered: Tail, waits: Waits) fails Error {
   if first_waiting is some(number) { lead(number, waits) }
 }
 
-spec fn spare_bytes() -> [u8] { Storage.write_spare.calls.flat_map(call => call.args.bytes) }
-
 // Returns the size of the new file, which has the head and then the records up to `end`.
 fn replace_file(new_head: [u8], covered: Tail, end: Tail) -> Size fails Error {
   require covered.size <= end.size
@@ -293,63 +178,6 @@ fn replace_file(new_head: [u8], covered: Tail, end: Tail) -> Size fails Error {
   new_head.size + end.size - covered.size
 }
 
-// The disk wouldn't take the spare file, perhaps only because it's full.
-type SpareFailed { reason: Text }
-
-spec fn found_between(disk: [u8], start: Tail, end: Tail) -> format.Found {
-  start.as_start().scan().over(disk[start.size..end.size]).found
-}
-
-// Makes a flushed spare file of this head, and the records from `start` up to `end`.
-fn fill_spare(new_head: [u8], start: Tail, end: Tail) fails Error | SpareFailed {
-  require start.size <= end.size
-
-  // It only fails if a call of the disk does, or those records are damaged.
-  claim every disk: List<u8> {
-    if fails and end.size <= disk.size and reads_came_from(disk) {
-      found = found_between(disk, start, end)
-      not disk_has_worked() or found.size != end.size or found.checksum != end.checksum
-    }
-  }
-
-  create_spare()
-  write_spare(0, new_head)
-
-  // The old file is about to go, so this checks the very bytes that it copies.
-  var reader = fragments.Reader.new(start), at = start.size
-  while at < end.size {
-    invariant reader.scan().at == at and start.size <= at <= end.size and reader.tail.size <= at
-    invariant spare_bytes().size == new_head.size + at - start.size
-    invariant every disk: List<u8> {
-      if end.size <= disk.size and reads_came_from(disk) {
-        spare_bytes() == new_head + disk[start.size..at]
-          and reader.scan().over(disk[at..end.size]).found == found_between(disk, start, end)
-      }
-    }
-
-    blocks = read_blocks(at, end.size)
-    prove every disk: List<u8> {
-      if end.size <= disk.size and reads_came_from(disk) {
-        next = reader.scan().over(blocks)
-        rest = disk[at + blocks.size..end.size]
-        found_between(disk, start, end)
-          == if next.at == at + blocks.size { next.over(rest).found } else { next.found }
-      }
-    } by {
-      if end.size <= disk.size and reads_came_from(disk) {
-        reads_in_parts(reader.scan(), blocks, disk[at + blocks.size..end.size])
-      }
-    }
-
-    if not reader.read(blocks, _ => {}) { break }
-    write_spare(new_head.size + at - start.size, blocks)
-    at += blocks.size
-  }
-
-  if reader.tail != end { fail Error.disk_failed(damaged_record) }
-  flush_spare()
-}
-
 // These are a checkpoint's steps that hold the log's lock.
 
 internal fn Log.begin_checkpoint(edit self) -> (Covered, Waits) fails Error | CheckpointError {
@@ -365,21 +193,6 @@ internal fn Log.begin_checkpoint(edit self) -> (Covered, Waits) fails Error | Ch
   if @is_checkpointing { fail CheckpointError.busy }
   @is_checkpointing = true
   (Covered { count: @queue.safe, tail: @queue.safe_tail() }, @waits)
-}
-
-// Stops the log now, or if it has a leader, as soon as that has finished its batch.
-internal fn Log.begin_stopping(edit self, reason: Str) uses tasks {
-  claim @reason_to_stop is not none
-  claim if old @queue.phase is :led {
-    identical(@queue, old @queue)
-  } else {
-    identical(@queue, after_stop(old @queue, reason)) and Waits.wake_lanes(@waits) called
-  }
-
-  if @reason_to_stop is none { @reason_to_stop = reason }
-  if @queue.phase is :led { return }
-  @queue.stop(reason)
-  @waits.wake_lanes()
 }
 
 internal fn Log.raise_barrier(edit self) {
@@ -399,8 +212,6 @@ internal fn Log.pause(edit self) {
 
   @queue.pause()
 }
-
-internal fn Log.has_leader(self) -> Bool { @queue.phase is :led }
 
 // Returns where the log ends, once it's paused and has no leader.
 internal fn Log.paused_tail(self) -> Tail fails Error {

@@ -2,7 +2,13 @@
 
 pub module
 
-part appending, checkpoints, disk_calls, errors, readings, recovery, proofs/queue_steps
+// What a program calls, and how those calls fail.
+part recovery, appending, checkpoints, readings, errors
+
+// What those have in common.
+part replaying, safe_records, replacing, stopping, disk_calls
+
+part proofs/queue_steps, proofs/turns_steps
 
 import tasks
 import ./commit_queue { CommitQueue }

@@ -1,4 +1,4 @@
-// What each method of the queue and the turns leaves and returns. A claim can't make a call that
+// What each method of the queue leaves and returns. A claim can't make a call that
 // edits its argument, so the claims on Log's methods call these.
 
 part of lanelog
@@ -54,29 +54,5 @@ spec fn after_resume(queue: CommitQueue, size: Size) -> (CommitQueue, Bool) {
 spec fn after_stop(queue: CommitQueue, reason: Str) -> CommitQueue {
   var next = queue
   next.stop(reason)
-  next
-}
-
-spec fn after_join(turns: Turns) -> (Turns, Size) {
-  var next = turns
-  ticket = next.join()
-  (next, ticket)
-}
-
-spec fn after_leave(turns: Turns, ticket: Size) -> Turns {
-  var next = turns
-  next.leave(ticket)
-  next
-}
-
-spec fn after_raise_barrier(turns: Turns) -> Turns {
-  var next = turns
-  next.raise_barrier()
-  next
-}
-
-spec fn after_lower_barrier(turns: Turns) -> Turns {
-  var next = turns
-  next.lower_barrier()
   next
 }
