@@ -82,11 +82,11 @@ pub fn append(record: [u8]) -> Size fails Error uses Wal, storage.Storage, tasks
   // Nor does it give up on a record for no reason. `Log.add` only fails if the log has stopped.
   claim if fails :canceled {
     Wal.add failed _
-      or is_lane_canceled returned true
+      or is_caller_canceled returned true
       or (last Waits.wait_for_batch returned end and end is not :woke)
   }
 
-  if is_lane_canceled() { fail :canceled }
+  if is_caller_canceled() { fail :canceled }
 
   (number, waits) = Wal.add(record)
   var step = Wal.next_step(number)

@@ -51,7 +51,7 @@ pub fn checkpoint<State, E>(
     Wal.end_checkpoint.calls.size == if Wal.begin_checkpoint returned _ { 1 } else { 0 }
   }
 
-  if is_lane_canceled() { fail Error.canceled }
+  if is_caller_canceled() { fail Error.canceled }
 
   (covered, waits) = Wal.begin_checkpoint()
   checkpointing = Checkpointing {}
@@ -61,7 +61,7 @@ pub fn checkpoint<State, E>(
   summary = summarize(folded)
 
   // A program whose waits were cut short may have answered with only part of its summary.
-  if is_lane_canceled() { fail Error.canceled }
+  if is_caller_canceled() { fail Error.canceled }
 
   rearrange(head.encode(covered.count, summary, covered.tail), covered.tail, waits)
   _ = take checkpointing

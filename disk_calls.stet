@@ -96,7 +96,7 @@ fn flush_folder() fails Error {
 }
 
 fn unanswered() -> Error {
-  if is_lane_canceled() { :canceled } else { :disk_failed("no answer") }
+  if is_caller_canceled() { :canceled } else { :disk_failed("no answer") }
 }
 
 // Whether everything that the disk has said so far agrees with its holding these bytes.
@@ -120,14 +120,14 @@ spec fn disk_has_worked() -> Bool {
     and (every Storage.write(_, _) returned answer { answer is :done })
     and (every Storage.truncate(_) returned answer { answer is :done })
     and (every Storage.flush() returned answer { answer is :done })
-    and folder_has_worked()
+    and spare_and_folder_have_worked()
 }
 
 spec fn reads_have_worked() -> Bool {
   every Storage.read(_, count) returned answer { answer is :ok(bytes) and bytes.size == count }
 }
 
-spec fn folder_has_worked() -> Bool {
+spec fn spare_and_folder_have_worked() -> Bool {
   (every Storage.create_spare() returned answer { answer is :done })
     and (every Storage.write_spare(_, _) returned answer { answer is :done })
     and (every Storage.flush_spare() returned answer { answer is :done })

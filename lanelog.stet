@@ -84,7 +84,7 @@ fn Waits.wake_lanes(self) { @batch_ended.wake_all() }
 
 fn Waits.wake_next_turn(self) { @turn_ended.wake_all() }
 
-fn is_lane_canceled() -> Bool { tasks.is_canceled() }
+fn is_caller_canceled() -> Bool { tasks.is_canceled() }
 
 // Returns how many batches of records have been flushed since the log was opened.
 pub fn Log.flushes(self) -> Size { @queue.flushes }

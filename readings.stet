@@ -61,7 +61,7 @@ pub fn read_from<State, E>(
     replay,
   ]
 
-  if is_lane_canceled() { fail Error.canceled }
+  if is_caller_canceled() { fail Error.canceled }
 
   next = Wal.safe_records().count
   if first > next { fail TooFarAhead { next } }
@@ -70,12 +70,12 @@ pub fn read_from<State, E>(
   missed = copy_missed(first)
   if missed.summary is some(summary) { show_summary(edit state, restore, summary, missed.first) }
   for i, record in missed.records {
-    if is_lane_canceled() { fail Error.canceled }
+    if is_caller_canceled() { fail Error.canceled }
     show_record(edit state, replay, record, missed.first + i)
   }
 
   // A program whose waits were cut short may not have finished with the last thing it was handed.
-  if is_lane_canceled() { fail Error.canceled }
+  if is_caller_canceled() { fail Error.canceled }
   missed.next
 }
 

@@ -230,7 +230,7 @@ fn keep_only(start: Tail, end: Tail, file_size: Size) -> Bool fails Error {
     if result {
       Storage.promote_spare returned :done
     } else {
-      not folder_has_worked()
+      not spare_and_folder_have_worked()
         and after Storage.create_spare() returned _ { Storage.remove_spare called }
     }
   }

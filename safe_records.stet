@@ -40,7 +40,8 @@ fn replay_covered<State, E>(
 
   end = covered.tail.size
   var summarized: Size = 0, start = Tail {}
-  if (read_last_checkpoint(end) catch e { fail give_up(e, waits) }) is some(found) {
+  if (read_checkpoint_of_open_log(end) catch e { fail stop_if_disk_failed(e, waits) })
+      is some(found) {
     hand_over_summary(edit state, restore, found)
     summarized = found.count
     start = found.start
@@ -55,8 +56,8 @@ fn replay_covered<State, E>(
       }
     }
 
-    if is_lane_canceled() { fail Error.canceled }
-    blocks = read_blocks(at, end) catch e { fail give_up(unless_canceled(e), waits) }
+    if is_caller_canceled() { fail Error.canceled }
+    blocks = read_blocks(at, end) catch e { fail stop_if_disk_failed(unless_canceled(e), waits) }
     prove every disk: List<u8> {
       if disk.size == end and reads_came_from(disk) {
         next = reader.scan().over(blocks)
@@ -76,13 +77,13 @@ fn replay_covered<State, E>(
 
   // A recovery would take this for a torn tail, but here it's known that there's more.
   if reader.tail != covered.tail or summarized + reader.records != covered.count {
-    fail give_up(:disk_failed(damaged_record), waits)
+    fail stop_if_disk_failed(:disk_failed(damaged_record), waits)
   }
 
   reader.visited
 }
 
-fn read_last_checkpoint(end: Size) -> Checkpoint? fails Error {
+fn read_checkpoint_of_open_log(end: Size) -> Checkpoint? fails Error {
   size = disk_size() catch e { fail unless_canceled(e) }
   if size < end { fail :disk_failed(ends_elsewhere) }
   read_checkpoint(end) catch e {
@@ -95,5 +96,5 @@ fn read_last_checkpoint(end: Size) -> Checkpoint? fails Error {
 
 // A working disk may report a call as failed when it was only interrupted.
 fn unless_canceled(error: Error) -> Error {
-  if is_lane_canceled() { :canceled } else { error }
+  if is_caller_canceled() { :canceled } else { error }
 }

@@ -41,7 +41,7 @@ internal fn Log.begin_stopping(edit self, reason: Str) uses tasks {
 
 // Has the log stop if the disk has failed, and returns the error to fail with. A caller that's told
 // so may open the log again at once, so it's only told once any leader is done with the disk.
-fn give_up(error: Error, waits: Waits) -> Error {
+fn stop_if_disk_failed(error: Error, waits: Waits) -> Error {
   claim if result is :disk_failed(_) {
     Wal.begin_stopping called
       and after Wal.begin_stopping(_) returned _ { last Wal.has_leader returned false }
