@@ -2,9 +2,8 @@
 //
 // A checkpoint first reads the records that are safe, which needs no lock, since appends only add
 // to the file. Once the program has answered and no reading is using the file, it pauses the queue,
-// and fills a spare file with the new head and the records that have come since. That's flushed and
-// then renamed over the log's file, so a power cut leaves one or the other, and each has every safe
-// record or its summary.
+// and replaces the file with one of the new head and the records that have come since. Whichever of
+// the two a power cut leaves, it has every safe record or its summary.
 
 part of lanelog
 
@@ -89,7 +88,7 @@ unique type Rearranging {} cleanup Wal.stop("a checkpoint was abandoned")
 // Puts this head in place of all that comes before `covered`, or else stops the log.
 fn rearrange(new_head: [u8], covered: Tail, waits: Waits) fails Error {
   // The file is only replaced while nobody else is writing to it, and all that's safe is copied.
-  claim before replace_file(written_head, from, end) {
+  claim before replace_covered(written_head, from, end) {
     written_head == new_head
       and from == covered
       and last Wal.paused_tail returned tail
@@ -99,10 +98,10 @@ fn rearrange(new_head: [u8], covered: Tail, waits: Waits) fails Error {
   // Nor is any reading using it, and the lanes aren't paused until that's so.
   claim before Wal.may_replace { Wal.raise_barrier called }
   claim before Wal.pause { last Wal.may_replace returned true }
-  claim before replace_file { last Wal.may_replace returned true }
+  claim before replace_covered { last Wal.may_replace returned true }
 
   // The lanes only go on in the new file once that's safe, and otherwise the log stops.
-  claim before Wal.resume(size) { last replace_file returned new_size and size == new_size }
+  claim before Wal.resume(size) { last replace_covered returned new_size and size == new_size }
   claim after Wal.paused_tail() returned _ { Wal.resume called or Wal.stop called }
   claim if succeeds { Wal.resume called }
 
@@ -132,7 +131,7 @@ fn rearrange(new_head: [u8], covered: Tail, waits: Waits) fails Error {
   rearranging = Rearranging {}
 
   // As a leader does, it carries on even if its caller is canceled.
-  size = as_cleanup(() => replace_file(new_head, covered, end)) catch e {
+  size = as_cleanup(() => replace_covered(new_head, covered, end)) catch e {
     Wal.stop(if e is :disk_failed(reason) { reason } else { "a checkpoint was canceled" })
     rearranging.cancel_cleanup()
     fail e
@@ -144,15 +143,10 @@ fn rearrange(new_head: [u8], covered: Tail, waits: Waits) fails Error {
 }
 
 // Returns the size of the new file, which has the head and then the records up to `end`.
-fn replace_file(new_head: [u8], covered: Tail, end: Tail) -> Size fails Error {
+fn replace_covered(new_head: [u8], covered: Tail, end: Tail) -> Size fails Error {
   require covered.size <= end.size
 
-  // The new file is written in order, and has the head and then all the rest of the old one.
-  claim before Storage.create_spare { not Storage.write_spare called }
-  claim before Storage.write_spare(at, _) {
-    Storage.create_spare returned :done and at == spare_bytes().size
-  }
-
+  // The new file has the head, and then all the rest of the old one.
   claim before Storage.promote_spare {
     every disk: List<u8> {
       if disk_holds(disk) {
@@ -161,20 +155,15 @@ fn replace_file(new_head: [u8], covered: Tail, end: Tail) -> Size fails Error {
     }
   }
 
-  claim if succeeds { result == spare_bytes().size }
+  claim if succeeds { replace_file returned _ and result == spare_bytes().size }
 
-  // It's flushed before it takes the old one's place, and that's flushed before this returns.
-  claim before Storage.write_spare { not Storage.flush_spare called }
-  claim before Storage.promote_spare { Storage.flush_spare returned :done and disk_has_worked() }
-  claim before Storage.flush_folder { Storage.promote_spare returned :done }
-  claim if succeeds { Storage.flush_folder returned :done }
-  claim Storage.write never called and Storage.truncate never called
+  // It changes the disk in no other way.
+  claim before replace_file { disk_has_worked() and not replace_file called }
+  claim never uses Storage except [Storage.size, replace_file]
 
   if disk_size() != end.size { fail :disk_failed(ends_elsewhere) }
 
-  fill_spare(new_head, covered, end) catch SpareFailed(e) { fail Error.disk_failed(e.reason) }
-  promote_spare()
-  flush_folder()
+  replace_file(new_head, covered, end) catch SpareFailed(e) { fail Error.disk_failed(e.reason) }
   new_head.size + end.size - covered.size
 }
 

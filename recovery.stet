@@ -91,7 +91,7 @@ pub fn recover<State, E>(
   claim before hand_over_summary { Storage.flush_folder returned :done }
 
   // It keeps just those records, and changes the disk in no other way.
-  claim before keep_only(start, end, file_size) {
+  claim before replace_or_truncate(start, end, file_size) {
     every disk: List<u8> {
       if disk_holds(disk) {
         has_records_between(disk, start, end) and file_size == disk.size
@@ -100,7 +100,7 @@ pub fn recover<State, E>(
   }
 
   claim if succeeds {
-    last keep_only returned is_copied and result.is_in_new_file == is_copied
+    last replace_or_truncate returned kept and result.is_in_new_file == (kept is :new_file)
   }
 
   claim never uses Storage except [
@@ -108,7 +108,7 @@ pub fn recover<State, E>(
     Storage.read,
     Storage.flush,
     Storage.flush_folder,
-    keep_only,
+    replace_or_truncate,
     restore,
     replay,
   ]
@@ -131,7 +131,7 @@ pub fn recover<State, E>(
   }
 
   // Nothing is cut off unless every read was answered in full.
-  claim before keep_only { reads_have_worked() }
+  claim before replace_or_truncate { reads_have_worked() }
 
   // Whatever is on a working disk, it only fails if the program does or the summary is damaged.
   claim every disk: List<u8> {
@@ -182,14 +182,14 @@ pub fn recover<State, E>(
     at += blocks.size
   }
 
-  is_in_new_file = keep_only(start, reader.tail, size)
+  kept = replace_or_truncate(start, reader.tail, size)
   recovery = Recovery { records: reader.records, dropped_bytes: size - reader.tail.size }
   Log {
     queue: CommitQueue.new(summarized + reader.records, reader.tail),
     waits: Waits { gather_time, batch_ended: tasks.Notify.new(), turn_ended: tasks.Notify.new() },
     recovery,
     summarized,
-    is_in_new_file,
+    is_in_new_file: kept is :new_file,
     replayed: reader.visited,
   }
 }
@@ -202,35 +202,38 @@ spec fn has_records_between(disk: [u8], start: Tail, end: Tail) -> Bool {
     and end.checksum == found.checksum
 }
 
+// The file that a recovery leaves the log in.
+type Kept = new_file | old_file
+
 // Leaves the disk with just the head, which ends at `start`, and the records from there to `end`.
-// Returns whether they're in a new file.
 //
 // Some of the old file's bytes may be left from a flush that failed. They look like any others, and
 // only writing them afresh saves them. So that file is only kept if the disk won't take a copy.
-fn keep_only(start: Tail, end: Tail, file_size: Size) -> Bool fails Error {
+fn replace_or_truncate(start: Tail, end: Tail, file_size: Size) -> Kept fails Error {
   require start.size <= end.size <= file_size
 
-  // The new file is written in order, has just those bytes, and is flushed before it's renamed.
-  claim before Storage.create_spare { not Storage.write_spare called }
-  claim before Storage.write_spare(at, _) {
-    Storage.create_spare returned :done
-      and at == spare_bytes().size
-      and not Storage.flush_spare called
-  }
-
-  claim before Storage.promote_spare { Storage.flush_spare returned :done and disk_has_worked() }
+  // The new file has just those bytes, and only `replace_file` makes it.
   claim before Storage.promote_spare {
     every disk: List<u8> {
       if disk.size == file_size and reads_came_from(disk) { spare_bytes() == disk[..end.size] }
     }
   }
 
+  claim before replace_file { disk_has_worked() and not replace_file called }
+  claim never uses Storage except [
+    Storage.read,
+    Storage.truncate,
+    Storage.flush,
+    Storage.remove_spare,
+    Storage.flush_folder,
+    replace_file,
+  ]
+
   // The old file is only kept if the disk has refused the new one, and no spare file is left.
   claim if succeeds {
-    if result {
-      Storage.promote_spare returned :done
-    } else {
-      not spare_and_folder_have_worked()
+    match result {
+      :new_file => Storage.promote_spare returned :done
+      :old_file => not spare_and_folder_have_worked()
         and after Storage.create_spare() returned _ { Storage.remove_spare called }
     }
   }
@@ -241,8 +244,9 @@ fn keep_only(start: Tail, end: Tail, file_size: Size) -> Bool fails Error {
 
   // It's then truncated after the records, if there's anything there, and never anywhere else.
   claim before Storage.truncate(size) { size == end.size and reads_have_worked() }
-  claim if succeeds and not result and end.size < file_size { Storage.truncate returned :done }
-  claim Storage.write never called
+  claim if succeeds and result is :old_file and end.size < file_size {
+    Storage.truncate returned :done
+  }
 
   // All of that is flushed.
   claim after Storage.truncate(_) returned :done { Storage.flush called }
@@ -271,29 +275,32 @@ fn keep_only(start: Tail, end: Tail, file_size: Size) -> Bool fails Error {
   // An interrupted checkpoint or recovery may have left this.
   remove_spare()
 
-  is_copied = copy_to_spare(start, end)
-  if is_copied {
-    promote_spare()
-  } else {
-    remove_spare()
+  replace_file(read_head(start), start, end) catch SpareFailed(_) {
+    truncate_old_file(end, file_size)
+    return :old_file
+  }
 
-    // Unless the truncation is flushed first, the next cut could mix the old tail with new records.
-    if end.size < file_size {
-      truncate(end.size)
-      flush()
-    }
+  :new_file
+}
+
+// Reads the head again, for the new file. It ends at `start`, and is empty if there's no
+// checkpoint.
+fn read_head(start: Tail) -> List<u8> fails Error {
+  bytes = read(0, start.size)
+  if start.size > 0 and not head.is_intact(bytes) { fail :disk_failed(damaged_head) }
+  bytes
+}
+
+// Keeps the old file, with nothing after `end` and no spare beside it.
+fn truncate_old_file(end: Tail, file_size: Size) fails Error {
+  remove_spare()
+
+  // Unless the truncation is flushed first, the next cut could mix the old tail with new records.
+  if end.size < file_size {
+    truncate(end.size)
+    flush()
   }
 
   // Even with no copy, an earlier recovery's rename may not be safe yet.
   flush_folder()
-  is_copied
-}
-
-// Returns false if the disk won't take the copy.
-fn copy_to_spare(start: Tail, end: Tail) -> Bool fails Error {
-  same_head = read(0, start.size)
-  if start.size > 0 and not head.is_intact(same_head) { fail :disk_failed(damaged_head) }
-
-  fill_spare(same_head, start, end) catch SpareFailed(_) { return false }
-  true
 }

@@ -1,4 +1,7 @@
 // Puts a new file in place of the log's, for a recovery or a checkpoint.
+//
+// The new file starts as a spare, which is filled, flushed and then renamed over the old one. So a
+// power cut leaves one or the other, and each is whole.
 
 part of lanelog
 
@@ -6,6 +9,42 @@ part of lanelog
 type SpareFailed { reason: Text }
 
 spec fn spare_bytes() -> [u8] { Storage.write_spare.calls.flat_map(call => call.args.bytes) }
+
+// Leaves the log in a new file, which has this head and then the old one's records from `start` up
+// to `end`. If this fails with SpareFailed, the old file is still the log's.
+fn replace_file(new_head: [u8], start: Tail, end: Tail) fails Error | SpareFailed {
+  require start.size <= end.size
+
+  // The new file is written in order, and has just those bytes.
+  claim before Storage.create_spare { not Storage.write_spare called }
+  claim before Storage.write_spare(at, _) {
+    Storage.create_spare returned :done and at == spare_bytes().size
+  }
+
+  claim before Storage.promote_spare {
+    every disk: List<u8> {
+      if end.size <= disk.size and reads_came_from(disk) {
+        spare_bytes() == new_head + disk[start.size..end.size]
+      }
+    }
+  }
+
+  claim if succeeds { spare_bytes().size == new_head.size + end.size - start.size }
+
+  // It's flushed before it takes the old one's place, and that's flushed before this returns.
+  claim before Storage.write_spare { not Storage.flush_spare called }
+  claim before Storage.promote_spare { Storage.flush_spare returned :done and disk_has_worked() }
+  claim before Storage.flush_folder { Storage.promote_spare returned :done }
+  claim if succeeds { Storage.flush_folder returned :done }
+
+  // The old file is only read.
+  claim Storage.write never called and Storage.truncate never called
+  claim if fails SpareFailed { .. } { Storage.promote_spare never called }
+
+  fill_spare(new_head, start, end)
+  promote_spare()
+  flush_folder()
+}
 
 // Makes a flushed spare file of this head, and the records from `start` up to `end`.
 fn fill_spare(new_head: [u8], start: Tail, end: Tail) fails Error | SpareFailed {
