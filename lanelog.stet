@@ -6,7 +6,7 @@ pub module
 part recovery, appending, checkpoints, readings, errors
 
 // What those have in common.
-part replaying, safe_records, replacing, stopping, disk_calls
+part walking, replaying, safe_records, replacing, stopping, disk_calls
 
 part proofs/queue_steps, proofs/turns_steps
 

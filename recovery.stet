@@ -145,41 +145,21 @@ pub fn recover<State, E>(
   flush()
 
   size = disk_size()
-  var summarized: Size = 0, start = Tail {}
-  if read_checkpoint(size) is some(found) {
-    // Nor may its checkpoint's rename have been. If a cut undid that, it would take every record
-    // that's appended from now on with it.
-    flush_folder()
-    hand_over_summary(edit state, restore, found)
-    summarized = found.count
-    start = found.start
-  }
+  checkpoint = read_checkpoint(size)
 
-  var reader = fragments.Reader.new(start), at = start.size
-  while at < size {
-    invariant reader.scan().at == at and at <= size
-    invariant every disk: List<u8> {
-      if disk_holds(disk) {
-        disk.size == size and reader.scan().over(disk[at..]).found == format.replayed(disk)
-      }
-    }
+  // Nor may its checkpoint's rename have been. If a cut undid that, it would take every record
+  // that's appended from now on with it.
+  if checkpoint is not none { flush_folder() }
 
-    blocks = read_blocks(at, size)
-    prove every disk: List<u8> {
-      if disk_holds(disk) {
-        next = reader.scan().over(blocks)
-        end = at + blocks.size
-        format.replayed(disk)
-          == if next.at == end { next.over(disk[end..]).found } else { next.found }
-      }
-    } by {
-      if disk_holds(disk) {
-        reads_in_parts(reader.scan(), blocks, disk[at + blocks.size..])
-      }
-    }
-
-    if not reader.read(blocks, record => replay(edit state, record)) { break }
-    at += blocks.size
+  Replayed { summarized, start, reader } = replay_file(
+    edit state,
+    restore,
+    replay,
+    checkpoint,
+    size,
+    heeds_cancel: false,
+  ) catch ReadFailed(failed) {
+    fail failed.error
   }
 
   kept = replace_or_truncate(start, reader.tail, size)
@@ -266,7 +246,7 @@ fn replace_or_truncate(start: Tail, end: Tail, file_size: Size) -> Kept fails Er
 
   prove every disk: List<u8> {
     if has_records_between(disk, start, end) {
-      found_between(disk, start, end) == format.replayed(disk)
+      found_between(disk, start, end.size) == format.replayed(disk)
     }
   } by {
     truncating_loses_nothing(disk, format.start_of(disk))

@@ -53,7 +53,7 @@ fn fill_spare(new_head: [u8], start: Tail, end: Tail) fails Error | SpareFailed 
   // It only fails if a call of the disk does, or those records are damaged.
   claim every disk: List<u8> {
     if fails and end.size <= disk.size and reads_came_from(disk) {
-      found = found_between(disk, start, end)
+      found = found_between(disk, start, end.size)
       not disk_has_worked() or found.size != end.size or found.checksum != end.checksum
     }
   }
@@ -62,36 +62,24 @@ fn fill_spare(new_head: [u8], start: Tail, end: Tail) fails Error | SpareFailed 
   write_spare(0, new_head)
 
   // The old file is about to go, so this checks the very bytes that it copies.
-  var reader = fragments.Reader.new(start), at = start.size
-  while at < end.size {
-    invariant reader.scan().at == at and start.size <= at <= end.size and reader.tail.size <= at
-    invariant spare_bytes().size == new_head.size + at - start.size
+  var walk = Walk.new(start, end.size)
+  while not walk.is_over() {
+    invariant walk.start == start and walk.end == end.size and walk.follows_reads()
+    invariant spare_bytes().size == new_head.size + walk.at - start.size
     invariant every disk: List<u8> {
       if end.size <= disk.size and reads_came_from(disk) {
-        spare_bytes() == new_head + disk[start.size..at]
-          and reader.scan().over(disk[at..end.size]).found == found_between(disk, start, end)
+        spare_bytes() == new_head + disk[start.size..walk.at]
       }
     }
 
-    blocks = read_blocks(at, end.size)
-    prove every disk: List<u8> {
-      if end.size <= disk.size and reads_came_from(disk) {
-        next = reader.scan().over(blocks)
-        rest = disk[at + blocks.size..end.size]
-        found_between(disk, start, end)
-          == if next.at == at + blocks.size { next.over(rest).found } else { next.found }
-      }
-    } by {
-      if end.size <= disk.size and reads_came_from(disk) {
-        reads_in_parts(reader.scan(), blocks, disk[at + blocks.size..end.size])
-      }
-    }
+    invariant not walk.has_met_bad_bytes
 
-    if not reader.read(blocks, _ => {}) { break }
+    at = walk.at
+    blocks = read(at, walk.next_size())
+    if not walk.pass(blocks, _ => {}) { break }
     write_spare(new_head.size + at - start.size, blocks)
-    at += blocks.size
   }
 
-  if reader.tail != end { fail Error.disk_failed(damaged_record) }
+  if walk.reader.tail != end { fail Error.disk_failed(damaged_record) }
   flush_spare()
 }

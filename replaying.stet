@@ -1,9 +1,6 @@
-// Goes through the log's file, for a recovery, a checkpoint or a reading.
+// Hands what's in the log's file to the program, for a recovery, a checkpoint or a reading.
 
 part of lanelog
-
-// Recovery reads this much at a time, so a long log needs no more memory than a short one.
-const read_size = 128 * fragments.block_size
 
 // A summary of the first `count` records, and where the later ones start.
 type Checkpoint { summary: List<u8>, count: Size, start: Tail }
@@ -47,11 +44,37 @@ fn hand_over_summary<State, E>(
   restore(edit state, found.summary, found.count)
 }
 
-spec fn found_between(disk: [u8], start: Tail, end: Tail) -> format.Found {
-  start.as_start().scan().over(disk[start.size..end.size]).found
-}
+// How many records the summary stood for, where the later ones start, and what was found there.
+type Replayed { summarized: Size, start: Tail, reader: fragments.Reader }
 
-// Returns the next bytes for a Reader, which run to the end of a block, or else to `end`.
-fn read_blocks(at: Size, end: Size) -> List<u8> fails Error {
-  read(at, min(read_size - at % fragments.block_size, end - at))
+// One of `replay_file`'s own reads failed. The program's closures may fail with an Error too.
+type ReadFailed { error: Error }
+
+// Hands over any checkpoint, and then each record after it, up to `end` or the first that's bad or
+// unfinished. With `heeds_cancel`, it makes no more reads once its caller has given up.
+fn replay_file<State, E>(
+  edit state: State,
+  restore: fn(edit State, [u8], Size) fails E,
+  replay: fn(edit State, [u8]) fails E,
+  take checkpoint: Checkpoint?,
+  end: Size,
+  heeds_cancel: Bool,
+) -> Replayed fails ReadFailed | E {
+  var summarized: Size = 0, start = Tail {}
+  if take checkpoint is some(found) {
+    hand_over_summary(edit state, restore, found)
+    summarized = found.count
+    start = found.start
+  }
+
+  var walk = Walk.new(start, end)
+  while not walk.is_over() {
+    invariant walk.start == start and walk.end == end and walk.follows_reads()
+
+    if heeds_cancel and is_caller_canceled() { fail ReadFailed { error: :canceled } }
+    blocks = read(walk.at, walk.next_size()) catch error { fail ReadFailed { error } }
+    _ = walk.pass(blocks, record => replay(edit state, record))
+  }
+
+  Replayed { summarized, start, reader: take walk.reader }
 }

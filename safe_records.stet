@@ -39,40 +39,16 @@ fn replay_covered<State, E>(
   claim Storage.promote_spare never called and Storage.remove_spare never called
 
   end = covered.tail.size
-  var summarized: Size = 0, start = Tail {}
-  if (read_checkpoint_of_open_log(end) catch e { fail stop_if_disk_failed(e, waits) })
-      is some(found) {
-    hand_over_summary(edit state, restore, found)
-    summarized = found.count
-    start = found.start
-  }
-
-  var reader = fragments.Reader.new(start), at = start.size
-  while at < end {
-    invariant reader.scan().at == at and at <= end
-    invariant every disk: List<u8> {
-      if disk.size == end and reads_came_from(disk) {
-        reader.scan().over(disk[at..]).found == format.replayed(disk)
-      }
-    }
-
-    if is_caller_canceled() { fail Error.canceled }
-    blocks = read_blocks(at, end) catch e { fail stop_if_disk_failed(unless_canceled(e), waits) }
-    prove every disk: List<u8> {
-      if disk.size == end and reads_came_from(disk) {
-        next = reader.scan().over(blocks)
-        rest = disk[at + blocks.size..]
-        format.replayed(disk)
-          == if next.at == at + blocks.size { next.over(rest).found } else { next.found }
-      }
-    } by {
-      if disk.size == end and reads_came_from(disk) {
-        reads_in_parts(reader.scan(), blocks, disk[at + blocks.size..])
-      }
-    }
-
-    if not reader.read(blocks, record => replay(edit state, record)) { break }
-    at += blocks.size
+  checkpoint = read_checkpoint_of_open_log(end) catch e { fail stop_if_disk_failed(e, waits) }
+  Replayed { summarized, reader, .. } = replay_file(
+    edit state,
+    restore,
+    replay,
+    checkpoint,
+    end,
+    heeds_cancel: true,
+  ) catch ReadFailed(failed) {
+    fail stop_if_disk_failed(unless_canceled(failed.error), waits)
   }
 
   // A recovery would take this for a torn tail, but here it's known that there's more.
