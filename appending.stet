@@ -40,7 +40,9 @@ pub fn append(record: [u8]) -> Size fails Error uses Wal, storage.Storage, tasks
   claim before Wal.next_step(number) { last Wal.add(record) returned added and added.0 == number }
 
   // A leader always hands over.
-  claim after Wal.next_step(_) returned :lead { Wal.finish_batch called or Wal.stop called }
+  claim after Wal.next_step(number) returned :lead {
+    Wal.finish_batch called or Wal.stop(:leader(number)) called
+  }
 
   // So does a timekeeper. It ends its gathering, or sees that it has ended, and then asks again.
   claim after Wal.next_step(_) returned :keep_time { Wal.next_step called }
@@ -75,9 +77,7 @@ pub fn append(record: [u8]) -> Size fails Error uses Wal, storage.Storage, tasks
       or disk_ends_elsewhere()
   }
 
-  claim (not Wal.stop called and not Wal.abandon_batch called)
-    or not disk_has_worked()
-    or disk_ends_elsewhere()
+  claim not Wal.stop called or not disk_has_worked() or disk_ends_elsewhere()
 
   // Nor does it give up on a record for no reason. `Log.add` only fails if the log has stopped.
   claim if fails :canceled {
@@ -93,6 +93,7 @@ pub fn append(record: [u8]) -> Size fails Error uses Wal, storage.Storage, tasks
   loop {
     invariant last Wal.next_step(number) returned answer and answer == step
     invariant step == :lead or not Wal.next_step returned :lead
+    invariant every Wal.next_step(asked) returned _ { asked == number }
 
     step = match step {
       some(:acknowledge) => return number
@@ -127,27 +128,18 @@ fn keep_time(number: Size, waits: Waits) -> Step? {
   step
 }
 
-// If a panic or a limit stops the leader, this keeps the others from waiting for it forever.
-unique type Leadership { number: Size } cleanup Wal.abandon_batch(number)
-
 // Flushes every record that's been added so far, of which `number` is one, or else stops the log.
 fn lead(number: Size, waits: Waits) fails Error {
-  leadership = Leadership { number }
+  hold = Hold { holder: :leader(number) }
 
   // Any other tasks on this thread that are about to append can still join the batch.
   _ = tasks.sleep(0s)
-
-  // The others are counting on the leader, so it carries on even if its own caller is canceled.
-  as_cleanup(commit_batch) catch e {
-    Wal.stop(if e is :disk_failed(reason) { reason } else { "a flush was canceled" })
-    leadership.cancel_cleanup()
-    fail e
-  }
+  hold.finish_or_stop(commit_batch)
 
   // The wake has to come after the lock is released. Otherwise the threads that it wakes take the
   // leader's processor, and spin on the lock that it still holds.
   waits.wake_lanes()
-  leadership.cancel_cleanup()
+  hold.cancel_cleanup()
 }
 
 fn commit_batch() fails Error {
@@ -223,12 +215,7 @@ internal fn Log.take_batch(edit self) -> Batch {
 }
 
 internal fn Log.finish_batch(edit self, checksum: u64) {
-  spec finished = after_finish_batch(old @queue, checksum)
-  claim identical(
-    @queue,
-    if @reason_to_stop is some(reason) { after_stop(finished, reason) } else { finished },
-  )
+  claim identical(@queue, after_finish_batch(old @queue, checksum))
 
   @queue.finish_batch(checksum)
-  if @reason_to_stop is some(reason) { @queue.stop(reason) }
 }

@@ -82,9 +82,6 @@ fn bar_readings(waits: Waits) -> Bool {
   waits.turn_ended.wait_until(forever, () => Wal.may_replace())
 }
 
-// If a panic or a limit stops a checkpoint here, nobody knows which file the log is in.
-unique type Rearranging {} cleanup Wal.stop("a checkpoint was abandoned")
-
 // Puts this head in place of all that comes before `covered`, or else stops the log.
 fn rearrange(new_head: [u8], covered: Tail, waits: Waits) fails Error {
   // The file is only replaced while nobody else is writing to it, and all that's safe is copied.
@@ -102,12 +99,15 @@ fn rearrange(new_head: [u8], covered: Tail, waits: Waits) fails Error {
 
   // The lanes only go on in the new file once that's safe, and otherwise the log stops.
   claim before Wal.resume(size) { last replace_covered returned new_size and size == new_size }
-  claim after Wal.paused_tail() returned _ { Wal.resume called or Wal.stop called }
+  claim after Wal.paused_tail() returned _ { Wal.resume called or Wal.stop(:rearranger) called }
   claim if succeeds { Wal.resume called }
 
   // If it's told to lead those who waited, it does so as `append` does.
   claim before Wal.take_batch { last Wal.resume returned some(_) }
-  claim after Wal.resume(_) returned some(_) { Wal.finish_batch called or Wal.stop called }
+  claim after Wal.resume(_) returned some(number) {
+    Wal.finish_batch called or Wal.stop(:leader(number)) called
+  }
+
   claim before Storage.write(at, bytes) {
     last Wal.take_batch returned batch and at == batch.at and bytes == batch.written().bytes
   }
@@ -128,17 +128,10 @@ fn rearrange(new_head: [u8], covered: Tail, waits: Waits) fails Error {
   // The lanes are paused last, so that they never wait for a reading.
   if not bar_readings(waits) or not pause_lanes(waits) { fail :canceled }
   end = Wal.paused_tail()
-  rearranging = Rearranging {}
-
-  // As a leader does, it carries on even if its caller is canceled.
-  size = as_cleanup(() => replace_covered(new_head, covered, end)) catch e {
-    Wal.stop(if e is :disk_failed(reason) { reason } else { "a checkpoint was canceled" })
-    rearranging.cancel_cleanup()
-    fail e
-  }
-
+  hold = Hold { holder: :rearranger }
+  size = hold.finish_or_stop(() => replace_covered(new_head, covered, end))
   first_waiting = Wal.resume(size)
-  rearranging.cancel_cleanup()
+  hold.cancel_cleanup()
   if first_waiting is some(number) { lead(number, waits) }
 }
 
@@ -204,7 +197,7 @@ internal fn Log.pause(edit self) {
 
 // Returns where the log ends, once it's paused and has no leader.
 internal fn Log.paused_tail(self) -> Tail fails Error {
-  require @queue.is_paused and @queue.phase is not :led
+  require @queue.is_paused and not @queue.phase.has_leader()
 
   claim fails == (@queue.phase is :stopped(_))
   claim if succeeds {

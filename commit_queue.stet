@@ -20,7 +20,10 @@ import ./proofs/sealing { blank, blank_is_movable, sealing_writes_the_records }
 // Each batch starts with this much room, so that adding a record seldom has to allocate.
 const batch_capacity = 4096
 
-pub type Phase = idle | gathering | led | stopped(Text)
+// A queue that's `stopping` still has its leader, and stops as that one's batch ends.
+pub type Phase = idle | gathering | led | stopping(Text) | stopped(Text)
+
+pub fn Phase.has_leader(self) -> Bool { self is :led | :stopping(_) }
 
 // The records numbered below `safe` have been flushed. Those from there up to `taken` are in the
 // leader's batch, and the bytes of the rest, up to `added`, are in `waiting`, without their
@@ -51,7 +54,7 @@ pub type CommitQueue {
   claim every method except [add, take_batch] { @queued == old @queued }
 
   // Whoever is in charge is still waiting for its own record, so its batch will hold that.
-  claim if @phase is :gathering | :led { @in_charge is not none }
+  claim if @phase is :gathering or @phase.has_leader() { @in_charge is not none }
   claim if @in_charge is some(number) { @safe <= number < @added }
   claim every method except [next_step, resume, finish_batch] { @in_charge == old @in_charge }
 
@@ -61,15 +64,19 @@ pub type CommitQueue {
     if old @phase is :stopped(_) { @phase == old @phase and @safe == old @safe }
   }
 
-  // The queue never stops by itself.
-  claim every method except [stop] {
-    if @phase is :stopped(_) { old @phase is :stopped(_) }
+  // The queue never stops by itself, and once it's stopping, it never goes on to another batch.
+  claim every method except [stop, stop_after_batch, finish_batch] {
+    if @phase is :stopping(_) | :stopped(_) { @phase == old @phase }
+  }
+
+  claim every method except [stop, finish_batch] {
+    if old @phase is :stopping(_) { @phase == old @phase }
   }
 
   // A batch doesn't grow once it's been taken, and no new leader starts until it has finished.
   claim every method except [take_batch] { @taken == old @taken }
-  claim every method except [finish_batch] {
-    if old @phase is :led { @phase is :led | :stopped(_) }
+  claim every method except [finish_batch, stop] {
+    if (old @phase).has_leader() { @phase.has_leader() }
   }
 
   // Nor is a batch forgotten while it gathers, or once it's been taken.
@@ -90,7 +97,7 @@ pub type CommitQueue {
 
   // No leader starts during a pause, which lasts until a checkpoint ends it.
   claim every method except [resume] {
-    if old @is_paused and @phase is :led { old @phase is :led }
+    if old @is_paused and @phase.has_leader() { (old @phase).has_leader() }
   }
 
   claim every method except [pause, unpause, resume] { @is_paused == old @is_paused }
@@ -168,7 +175,7 @@ pub fn CommitQueue.next_step(edit self, number: Size) -> Step? {
     (result == :lead) == (@added - @safe >= @expected)
   }
 
-  claim if result is none { @phase is :gathering | :led or @is_paused }
+  claim if result is none { @phase is :gathering or @phase.has_leader() or @is_paused }
   claim if result is some(:give_up(_)) { @phase is :stopped(_) }
 
   if number < @safe { return :acknowledge }
@@ -185,7 +192,7 @@ pub fn CommitQueue.next_step(edit self, number: Size) -> Step? {
       @in_charge = proof_only(number)
       :keep_time
     }
-    :gathering | :led => none
+    :gathering | :led | :stopping(_) => none
   }
 }
 
@@ -205,7 +212,7 @@ pub fn CommitQueue.end_gathering(edit self, number: Size) {
 }
 
 pub fn CommitQueue.take_batch(edit self) -> Batch {
-  require @phase is :led | :stopped(_)
+  require @phase.has_leader() or @phase is :stopped(_)
 
   claim @taken == @added and result.bytes == old @waiting and result.records == old @queued
   claim result.at == old @next_write_at and result.previous_checksum == @checksum
@@ -232,26 +239,32 @@ pub fn CommitQueue.take_batch(edit self) -> Batch {
 
 // Records that the leader's batch has been flushed, and that this was its last checksum.
 pub fn CommitQueue.finish_batch(edit self, checksum: u64) {
-  claim if old @phase is :led {
-    @safe == old @taken and @phase is :idle and @checksum == checksum
+  claim if (old @phase).has_leader() {
+    @safe == old @taken and @checksum == checksum
   } else {
-    @safe == old @safe and @phase == old @phase
+    @safe == old @safe
   }
 
-  if @phase is not :led { return }
+  claim match old @phase {
+    :led => @phase is :idle
+    :stopping(reason) => @phase == :stopped(reason)
+    else => @phase == old @phase
+  }
+
+  if not @phase.has_leader() { return }
   @expected = @added - @safe
   @safe = @taken
   @safe_size = @next_write_at
   @checksum = checksum
   @flushes += 1
-  @phase = :idle
+  @phase = if @phase is :stopping(reason) { :stopped(reason) } else { :idle }
   @in_charge = proof_only(none)
 }
 
 // Where the safe records end.
 pub fn CommitQueue.safe_tail(self) -> Tail { Tail { size: @safe_size, checksum: @checksum } }
 
-// Lets no new leader start. Once the phase isn't `:led`, the caller has the disk to itself.
+// Lets no new leader start. Once there's none, the caller has the disk to itself.
 pub fn CommitQueue.pause(edit self) {
   claim @is_paused and @phase == old @phase
 
@@ -268,7 +281,7 @@ pub fn CommitQueue.unpause(edit self) {
 // Ends a pause in which the safe records were moved, so that they now end at `size`. Returns true
 // if records are waiting, and then the caller has to lead their batch.
 pub fn CommitQueue.resume(edit self, size: Size) -> Bool {
-  require @is_paused and @phase is not :led
+  require @is_paused and not @phase.has_leader()
 
   // The waiting records have been laid out for this place in a block.
   require size % fragments.block_size == @next_write_at % fragments.block_size
@@ -297,4 +310,15 @@ pub fn CommitQueue.stop(edit self, reason: Str) {
   claim @phase is :stopped(_)
 
   if @phase is not :stopped(_) { @phase = :stopped(reason) }
+}
+
+// The same, but if there's a leader, its batch goes on, and the log stops as that ends.
+pub fn CommitQueue.stop_after_batch(edit self, reason: Str) {
+  claim if (old @phase).has_leader() { @phase is :stopping(_) } else { @phase is :stopped(_) }
+
+  match @phase {
+    :idle | :gathering => @phase = :stopped(reason)
+    :led => @phase = :stopping(reason)
+    :stopping(_) | :stopped(_) => {}
+  }
 }

@@ -58,6 +58,25 @@ test "a stop refuses what wasn't flushed, but not what was" {
   expect queue.next_step(4) == :acknowledge and queue.next_step(5) == :give_up("first")
 }
 
+test "a stop that waits for a batch lets it become safe, and refuses what came after" {
+  var queue = CommitQueue.new(0, Tail {})
+  expect queue.add([1]) == 0 and queue.next_step(0) == :lead
+  queue.stop_after_batch("first")
+  queue.stop_after_batch("second")
+  _ = queue.take_batch()
+  expect queue.add([2]) == 1 and queue.next_step(1) is none
+  queue.finish_batch(checksum: 0)
+  expect queue.next_step(0) == :acknowledge and queue.next_step(1) == :give_up("first")
+}
+
+test "if the batch that a stop waits for fails, the log stops for the leader's reason" {
+  var queue = CommitQueue.new(0, Tail {})
+  expect queue.add([1]) == 0 and queue.next_step(0) == :lead
+  queue.stop_after_batch("a bad read")
+  queue.stop("a bad write")
+  expect queue.next_step(0) == :give_up("a bad write")
+}
+
 test "a pause lets the leader finish, and then leads the records that waited, in their new place" {
   image = image_of([[1], [2], [3]])
   var queue = CommitQueue.new(0, Tail {})

@@ -34,8 +34,6 @@ pub unique port type Log {
   turns: Turns = Turns.new(),
   waits: Waits,
   is_checkpointing: Bool = false,
-  // What a reading or a checkpoint has found wrong with the disk.
-  reason_to_stop: Text? = none,
   pub readonly recovery: Recovery,
   // How many records the recovered summary stood for, or 0 if there was none.
   pub readonly summarized: Size,
@@ -57,13 +55,14 @@ pub unique port type Log {
     identical(@turns, old @turns)
   }
 
-  // A log with a reason to stop only goes on for as long as it has a leader.
-  claim if @reason_to_stop is not none { @queue.phase is :led | :stopped(_) }
-  claim every method except [begin_stopping] { @reason_to_stop == old @reason_to_stop }
+  // Only `stop` decides that the log will stop, and nothing takes that back.
+  claim every method except [stop] {
+    (@queue.phase is :stopping(_) | :stopped(_)) == (old @queue.phase is :stopping(_) | :stopped(_))
+  }
 
-  // Only a leader's own steps end its batch, so nobody else can stop the log while it's writing.
-  claim every method except [finish_batch, abandon_batch, stop] {
-    if old @queue.phase is :led { @queue.phase is :led }
+  // Nothing else ends a batch, so `stop` alone says who may stop the log while a leader is writing.
+  claim every method except [finish_batch, stop] {
+    if (old @queue.phase).has_leader() { @queue.phase.has_leader() }
   }
 
   // Lanes are woken on the key that they wait on.

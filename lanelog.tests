@@ -23,9 +23,9 @@ fn count_step() {
 type StoppedLane {}
 
 StoppedLane is Wal {
-  forward add, flushes, abandon_gathering, abandon_batch, stop
+  forward add, flushes, abandon_gathering, stop
   forward begin_checkpoint, pause, has_leader, paused_tail, resume, end_checkpoint
-  forward begin_stopping, raise_barrier, may_replace
+  forward raise_barrier, may_replace
   forward safe_records, begin_reading, may_read, end_reading
 
   fn is_gathering(self, number: Size) -> Bool {
@@ -86,10 +86,10 @@ test "at whichever step a timekeeper is stopped, the lane that waits on it gets 
 type StoppedLeader {}
 
 StoppedLeader is Wal {
-  forward add, flushes, abandon_gathering, abandon_batch, stop
+  forward add, flushes, abandon_gathering, stop
   forward is_gathering, end_gathering, next_step, take_batch
   forward begin_checkpoint, pause, has_leader, paused_tail, resume, end_checkpoint
-  forward begin_stopping, raise_barrier, may_replace
+  forward raise_barrier, may_replace
   forward safe_records, begin_reading, may_read, end_reading
 
   fn finish_batch(self, checksum: u64) {

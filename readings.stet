@@ -165,12 +165,13 @@ fn copy_missed(first: Size) -> Missed fails Error {
   // If it blames the disk, the log has stopped. If it succeeds, it hasn't held up the lanes.
   claim if fails :disk_failed(_) {
     Wal.safe_records failed _
-      or (Wal.begin_stopping called
-        and after Wal.begin_stopping(_) returned _ { last Wal.has_leader returned false })
+      or (Wal.stop called
+        and after Wal.stop(_, _) returned _ { last Wal.has_leader returned false })
   }
 
-  claim if succeeds { Wal.begin_stopping never called }
-  claim Wal.pause never called and Wal.stop never called
+  claim if succeeds { Wal.stop never called }
+  claim before Wal.stop(by, _) { by is :reader }
+  claim Wal.pause never called
 
   (ticket, waits) = Wal.begin_reading()
   reading = Reading { ticket }

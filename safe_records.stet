@@ -33,7 +33,7 @@ fn replay_covered<State, E>(
   }
 
   // It never stops the log under a leader.
-  claim Wal.stop never called
+  claim before Wal.stop(by, _) { by is :reader }
 
   claim Storage.truncate never called and Storage.create_spare never called
   claim Storage.promote_spare never called and Storage.remove_spare never called

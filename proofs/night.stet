@@ -57,7 +57,7 @@ pub type Night {
   claim if @leader is none {
     @batch is none
   } else {
-    @leader == @queue.in_charge and @queue.phase is :led | :stopped(_)
+    @leader == @queue.in_charge and @queue.phase is :led | :stopping(_) | :stopped(_)
   }
 
   // A batch goes just after them, so it never writes over them or leaves a gap.
@@ -139,6 +139,8 @@ pub fn Night.finish_batch(edit self) {
 }
 
 pub fn Night.stop(edit self, reason: Str) { @queue.stop(reason) }
+
+pub fn Night.stop_after_batch(edit self, reason: Str) { @queue.stop_after_batch(reason) }
 
 pub fn Night.begin_checkpoint(edit self) {
   require @covered is none and @queue.phase is not :stopped(_)

@@ -56,3 +56,9 @@ spec fn after_stop(queue: CommitQueue, reason: Str) -> CommitQueue {
   next.stop(reason)
   next
 }
+
+spec fn after_stop_after_batch(queue: CommitQueue, reason: Str) -> CommitQueue {
+  var next = queue
+  next.stop_after_batch(reason)
+  next
+}
