@@ -7,8 +7,10 @@ import tasks
 import ../plain { checkpointed, image_of }
 import ../simulated_disk { Drive, Files, Platter, SimulatedDisk }
 import ../storage { Storage }
-import ./handed { Handed, checkpoint, checkpoint_by, expect_no_new_spare, open, recover, rolls }
-import ./rot { rot }
+import ./helpers/handed {
+  Handed, checkpoint, checkpoint_by, expect_no_new_spare, open, recover, rolls,
+}
+import ./helpers/rot { rot }
 
 with Platter = SimulatedDisk.new(image_of(rolls(["7", "2"])).bytes),
   Storage = Drive { flush_time: 1s }

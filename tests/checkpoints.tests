@@ -7,7 +7,7 @@ import tasks
 import ../plain { RecordSize, RecordSizes, checkpointed, image_of, records_of }
 import ../simulated_disk { Drive, Files, Platter, SimulatedDisk }
 import ../storage { Storage }
-import ./handed { Handed, checkpoint, checkpoint_by, open, recover, rolls, summary_and }
+import ./helpers/handed { Handed, checkpoint, checkpoint_by, open, recover, rolls, summary_and }
 
 const drive = Drive { flush_time: 1ms }
 

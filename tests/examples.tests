@@ -6,7 +6,7 @@ import tasks
 import ../plain { checkpointed, image_of }
 import ../simulated_disk { Drive, Files, Platter, SimulatedDisk }
 import ../storage { Storage }
-import ./handed {
+import ./helpers/handed {
   Handed, checkpoint, open, read_from, read_while, recover, rolls, shown, summary_and,
 }
 

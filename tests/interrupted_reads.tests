@@ -5,7 +5,7 @@ import tasks
 import ../plain { checkpointed, image_of, records_of }
 import ../simulated_disk { Drive, Platter, SimulatedDisk }
 import ../storage { Storage }
-import ./handed { checkpoint, expect_no_new_spare, open, read_from, rolls, shown }
+import ./helpers/handed { checkpoint, expect_no_new_spare, open, read_from, rolls, shown }
 
 const drive = Drive { flush_time: 1ms }
 

@@ -6,7 +6,7 @@ import lanelog { Wal }
 import tasks
 import ../simulated_disk { Drive, Files, Platter, SimulatedDisk }
 import ../storage { Storage }
-import ./history { History }
+import ./helpers/history { History }
 
 // One stretch of play, from a recovery to the next cut.
 data Session {

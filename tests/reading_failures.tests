@@ -6,9 +6,11 @@ import tasks
 import ../plain { checkpointed, image_of }
 import ../simulated_disk { Drive, Platter, SimulatedDisk }
 import ../storage { Storage }
-import ./handed { Screen, checkpoint, checkpoint_by, open, read_from, read_while, rolls, shown }
-import ./rot { rot }
-import ./slow_reads { SlowReads }
+import ./helpers/handed {
+  Screen, checkpoint, checkpoint_by, open, read_from, read_while, rolls, shown,
+}
+import ./helpers/rot { rot }
+import ./helpers/slow_reads { SlowReads }
 
 const drive = Drive { flush_time: 1s }
 

@@ -6,7 +6,7 @@ import tasks
 import ../plain { RecordSizes, checkpointed, image_of, records_of }
 import ../simulated_disk { Drive, Files, Platter, SimulatedDisk }
 import ../storage { Storage }
-import ./handed { Screen, checkpoint, open, read_from, read_while, shown }
+import ./helpers/handed { Screen, checkpoint, open, read_from, read_while, shown }
 
 const drive = Drive { flush_time: 1s }
 

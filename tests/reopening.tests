@@ -3,10 +3,10 @@
 import lanelog { Recovery, Wal }
 import ../plain { RecordSize, image_of }
 import ../storage { Storage }
-import ./files { OwnFiles, disk_with }
-import ./handed { checkpoint, open, recover, summary_and }
-import ./history { History }
-import ./told { Told, append_and_note, expect_all_come_back }
+import ./helpers/acknowledged { Acknowledged, append_and_note, expect_all_come_back }
+import ./helpers/handed { checkpoint, open, recover, summary_and }
+import ./helpers/history { History }
+import ./helpers/own_files { OwnFiles, disk_with }
 
 with Fs, Disk, FileInfo, FileControl = disk_with([]), Storage = OwnFiles {}
 
@@ -60,15 +60,15 @@ data Trouble { record_size: RecordSize, good_flushes: Few, good_changes: Gaps }
 
 type Troubles = List<Trouble> where it.size <= 3
 
-fn play_through(edit told: Told, trouble: Trouble) {
+fn play_through(edit acknowledged: Acknowledged, trouble: Trouble) {
   Disk.syncs_before_failure = trouble.good_flushes
   Disk.failing_changes = trouble.good_changes.map(count => Int(count))
   {
     with Wal = open() {
-      append_and_note(edit told, trouble.record_size)
-      append_and_note(edit told, 5000)
+      append_and_note(edit acknowledged, trouble.record_size)
+      append_and_note(edit acknowledged, 5000)
       _ = lanelog.checkpoint(History {}, History.restore, History.replay, History.summary)
-      append_and_note(edit told, 5000)
+      append_and_note(edit acknowledged, 5000)
     }
   } catch :disk_failed(_) {}
 
@@ -77,26 +77,26 @@ fn play_through(edit told: Told, trouble: Trouble) {
 }
 
 // Logs one more record, cuts the power, and expects all that were acknowledged to come back.
-pub fn expect_safe_from_here(edit told: Told, take log: lanelog.Log, seed: Int) {
-  with Wal = log { append_and_note(edit told, 0) }
+pub fn expect_safe_from_here(edit acknowledged: Acknowledged, take log: lanelog.Log, seed: Int) {
+  with Wal = log { append_and_note(edit acknowledged, 0) }
   Disk.restart(seed)
-  expect_all_come_back(told)
+  expect_all_come_back(acknowledged)
 }
 
 test "whatever failed before the log was opened again, every acknowledged roll comes back" (
   troubles: Troubles,
   seed: u8,
 ) {
-  var told = Told()
-  for trouble in troubles { play_through(edit told, trouble) }
-  expect_safe_from_here(edit told, open(), seed)
+  var acknowledged = Acknowledged()
+  for trouble in troubles { play_through(edit acknowledged, trouble) }
+  expect_safe_from_here(edit acknowledged, open(), seed)
 }
 
 test "so it does if the disk refused every change from any moment on" {
-  var told = Told()
+  var acknowledged = Acknowledged()
   good_changes: Gaps = [each(0..=12), 0, 0, 0]
-  play_through(edit told, Trouble { record_size: 0, good_flushes: 12, good_changes })
-  expect_safe_from_here(edit told, open(), 0)
+  play_through(edit acknowledged, Trouble { record_size: 0, good_flushes: 12, good_changes })
+  expect_safe_from_here(edit acknowledged, open(), 0)
 }
 
 test "so it does if a program was killed before its flush, and the next opening's flush failed" {
@@ -104,18 +104,22 @@ test "so it does if a program was killed before its flush, and the next opening'
   Disk.failing_syncs = 1
   expect open() fails :disk_failed(_)
 
-  var told = Told()
-  expect_safe_from_here(edit told, open(), 0)
+  var acknowledged = Acknowledged()
+  expect_safe_from_here(edit acknowledged, open(), 0)
 }
 
 test "so it does if any flush failed, and the disk was full when the log was opened again" {
-  var told = Told()
-  play_through(edit told, Trouble { record_size: 0, good_flushes: each(0..=12), good_changes: [] })
+  var acknowledged = Acknowledged()
+  play_through(edit acknowledged, Trouble {
+    record_size: 0,
+    good_flushes: each(0..=12),
+    good_changes: [],
+  })
 
   Disk.fullness = :full
   log = open()
   Disk.fullness = :not_full
-  expect_safe_from_here(edit told, log, 0)
+  expect_safe_from_here(edit acknowledged, log, 0)
 }
 
 test "an old log opens on a disk with no room for a copy, which is left with no less room" {

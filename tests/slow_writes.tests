@@ -5,11 +5,11 @@ import sim
 import tasks
 import ../plain { image_of }
 import ../storage { Storage }
-import ./files { OwnFiles, disk_with }
-import ./handed { checkpoint, open, read_from, recover, rolls }
-import ./helper { HelpedDisk, Helper, Jobs, with_helpers }
-import ./history { History }
-import ./told { Told, append_and_note, expect_all_come_back }
+import ./helpers/acknowledged { Acknowledged, append_and_note, expect_all_come_back }
+import ./helpers/handed { checkpoint, open, read_from, recover, rolls }
+import ./helpers/helped_disk { HelpedDisk, Helper, Jobs, with_helpers }
+import ./helpers/history { History }
+import ./helpers/own_files { OwnFiles, disk_with }
 
 with Fs, Disk, FileInfo, FileControl = disk_with(image_of(rolls(["7", "2"])).bytes),
   Helper = Jobs {},
@@ -35,20 +35,20 @@ test "nor does any change that's held up, in an opening, an append or a checkpoi
   expect Storage.write(24, "a torn tail") is :done
   with Storage = HelpedDisk {} {
     with_helpers(() => {
-      var told = Told()
+      var acknowledged = Acknowledged()
       Helper.hold_up(held_up, delay)
       tasks.limit_waits(1s, () => with Wal = open_when(is_full) {
-        append_and_note(edit told, 1)
+        append_and_note(edit acknowledged, 1)
         _ = lanelog.checkpoint(History {}, History.restore, History.replay, History.summary)
-        append_and_note(edit told, 2)
+        append_and_note(edit acknowledged, 2)
       }) catch :canceled {}
 
       with Wal = open_when(is_full) {
-        for size in [3, 4] { append_and_note(edit told, size) }
+        for size in [3, 4] { append_and_note(edit acknowledged, size) }
       }
 
       _ = tasks.sleep(10s)
-      expect_all_come_back(told)
+      expect_all_come_back(acknowledged)
     })
   }
 }

@@ -4,8 +4,8 @@ import lanelog { Wal }
 import ../plain { RecordSize, RecordSizes, checkpointed, image_of, records_of }
 import ../simulated_disk { Drive, Files, Platter, SimulatedDisk }
 import ../storage { Storage }
-import ./handed { Handed, recover }
-import ./rot { rot }
+import ./helpers/handed { Handed, recover }
+import ./helpers/rot { rot }
 
 const drive = Drive { flush_time: 1ms }
 

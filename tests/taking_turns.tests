@@ -6,10 +6,10 @@ import tasks
 import ../plain { image_of, records_of }
 import ../simulated_disk { Drive, Platter, SimulatedDisk }
 import ../storage { Storage }
-import ./handed {
+import ./helpers/handed {
   Screen, checkpoint, checkpoint_by, expect_no_new_spare, open, read_from, read_while, rolls, shown,
 }
-import ./slow_reads { SlowReads }
+import ./helpers/slow_reads { SlowReads }
 
 const drive = Drive { flush_time: 100ms }
 

@@ -2,8 +2,8 @@
 // where a program would have threads.
 
 import tasks
-import ../storage { Storage }
-import ./files { OwnFiles }
+import ../../storage { Storage }
+import ./own_files { OwnFiles }
 
 pub shared port Helper = Jobs { hold_up, is_idle, post, next, finish, is_done }
 

@@ -3,7 +3,7 @@
 
 import io
 import system { FakeDisk }
-import ../storage { Storage }
+import ../../storage { Storage }
 
 pub fn disk_with(log: [u8]) -> FakeDisk {
   var disk = FakeDisk.new()

@@ -1,7 +1,7 @@
 // A program that just remembers what the log hands it, for tests of checkpoints and readings.
 
 import lanelog
-import ../storage { Storage }
+import ../../storage { Storage }
 
 pub data Handed { summary: List<u8>? = none, count: Size = 0, records: List<List<u8>> = [] }
 

@@ -1,5 +1,5 @@
 import tasks
-import ../storage { Storage }
+import ../../storage { Storage }
 
 // Passes calls on to the disk, except that a read takes a second, and may then panic.
 pub data SlowReads { panics: Bool = false }

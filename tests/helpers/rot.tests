@@ -1,6 +1,6 @@
 // Damages a log while it's open.
 
-import ../storage { Storage }
+import ../../storage { Storage }
 
 // Flips a bit of the log's file, this many bytes from its end.
 pub fn rot(from_end: Size) {

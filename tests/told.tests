@@ -1,20 +1,0 @@
-// Keeps what the lanes were told across several openings, and checks it against a recovery.
-
-import lanelog
-import ./history { History }
-
-// Each acknowledged record, by its number.
-pub type Told = Map<Size, List<u8>>
-
-pub fn append_and_note(edit told: Told, size: Size) {
-  record = concat([u64(told.size).le_bytes(), List.filled(size, u8(5))])
-  number = lanelog.append(record)
-  expect not told.has(number)
-  told[number] = record
-}
-
-pub fn expect_all_come_back(told: Told) {
-  var history = History {}
-  _ = lanelog.recover(edit history, History.restore, History.replay)
-  for number, record in told { expect history.records.get(number) == record }
-}
