@@ -5,12 +5,10 @@ import tasks
 import ../plain { RecordSizes, image_of, records_of }
 import ../simulated_disk { Drive, Platter, SimulatedDisk }
 import ../storage { Storage }
+import ./helpers/handed { open }
+import ./helpers/timing { after, stop_by_panic }
 
 with Platter = SimulatedDisk.new([]), Storage = Drive { flush_time: 1s }
-
-fn open() -> lanelog.Log {
-  lanelog.open(_ => {})
-}
 
 test "an acknowledged record is on the disk" (sizes: RecordSizes, seed: Int) {
   records = records_of(sizes)
@@ -93,7 +91,8 @@ test "a lane that's canceled while the others gather still flushes for them" {
   with Wal = lanelog.open(_ => {}, gather_time: 10m) {
     tasks.each_index(5, _ => { _ = lanelog.append([1]) })
     start = Clock.monotonic()
-    answers = tasks.all(() => append_later(0s, 500ms, [2]), () => append_later(100ms, 1m, [3]))
+    answers =
+      tasks.all(() => append_within(500ms, [2]), () => after(100ms, () => append_within(1m, [3])))
     expect answers == (5, 6) and Clock.monotonic() - start == 1500ms
   }
 }
@@ -116,15 +115,15 @@ test "a failed call of the disk fails everyone who's waiting, and stops the log"
   }
 }
 
-// Appends a record after a delay, and gives up after `limit`.
-fn append_later(delay: Duration, limit: Duration, record: [u8]) -> Size? {
-  _ = tasks.sleep(delay)
+// Returns none if the append is still waiting after `limit`.
+fn append_within(limit: Duration, record: [u8]) -> Size? {
   tasks.limit_waits(limit, () => lanelog.append(record)) catch :canceled { return none }
 }
 
 test "a leader whose time runs out still finishes its flush" {
   with Wal = open() {
-    answers = tasks.all(() => append_later(0s, 500ms, [1]), () => append_later(100ms, 1m, [2]))
+    answers =
+      tasks.all(() => append_within(500ms, [1]), () => after(100ms, () => append_within(1m, [2])))
     expect answers == (0, 1)
     expect lanelog.append([3]) == 2
   }
@@ -141,14 +140,15 @@ test "a leader that's canceled during a short flush still finishes it" {
 
 test "a flush that's still stuck 5 s after its leader's deadline stops the log" {
   with Storage = Drive { flush_time: 1m }, Wal = open() {
-    expect append_later(0s, 1s, [1]) is none
+    expect append_within(1s, [1]) is none
     expect lanelog.append([2]) fails :disk_failed("a flush was canceled")
   }
 }
 
 test "a lane that gives up waiting doesn't hold up the rest" {
   with Wal = open() {
-    answers = tasks.all(() => append_later(0s, 1m, [1]), () => append_later(100ms, 200ms, [2]))
+    answers =
+      tasks.all(() => append_within(1m, [1]), () => after(100ms, () => append_within(200ms, [2])))
     expect answers == (0, none)
     expect lanelog.append([3]) == 2
   }
@@ -162,7 +162,7 @@ test "lanes that give up at any moment never strand the others, in any order of 
     lanes = simulate(only: [], () => cores.map([0, 1, 2, 3], lane => {
       // The even lanes wait for as long as it takes.
       limit = if lane % 2 == 0 { 1h } else { 300ms * (1 + Sim.below(6)) }
-      List.filled_by(2, _ => append_later(200ms * Sim.below(5), limit, [u8(lane)]))
+      List.filled_by(2, _ => after(200ms * Sim.below(5), () => append_within(limit, [u8(lane)])))
     }))
 
     var records = List<List<u8>>()
@@ -207,7 +207,9 @@ test "a leader that panics doesn't leave the others waiting" {
         expect tasks.isolated(() => lanelog.append([1])) fails tasks.StopReport { .. }
       },
       () => {
-        expect append_later(100ms, 1m, [2]) fails :disk_failed("a flush was abandoned")
+        expect after(100ms, () => append_within(1m, [2])) fails :disk_failed(
+          "a flush was abandoned"
+        )
       },
     )
   }
@@ -218,19 +220,8 @@ test "a lane that's stopped while the others gather doesn't leave them waiting" 
   with Wal = lanelog.open(_ => {}, gather_time: 10m) {
     tasks.each_index(5, _ => { _ = lanelog.append([1]) })
     _ = tasks.all(
-      () => {
-        expect tasks.isolated(append_until_panic) fails tasks.StopReport { .. }
-      },
-      () => { expect append_later(100ms, 1m, [3]) == 6 },
+      () => stop_by_panic(500ms, () => lanelog.append([2])),
+      () => { expect after(100ms, () => append_within(1m, [3])) == 6 },
     )
   }
-}
-
-fn append_until_panic() {
-  _ = tasks.all(
-    () => lanelog.append([2]),
-    () => {
-      if tasks.sleep(500ms) is :woke { panic("a bug in the lane") }
-    },
-  )
 }

@@ -7,19 +7,13 @@ import tasks
 import ../plain { checkpointed, image_of }
 import ../simulated_disk { Drive, Files, Platter, SimulatedDisk }
 import ../storage { Storage }
-import ./helpers/handed {
-  Handed, checkpoint, checkpoint_by, expect_no_new_spare, open, recover, rolls,
-}
+import ./helpers/handed { Handed, Unreadable, checkpoint, checkpoint_by, open, recover, rolls }
+import ./helpers/outcomes { expect_log_carries_on, expect_no_new_spare, expect_stopped }
 import ./helpers/rot { rot }
+import ./helpers/timing { after, nap, stop_by_panic }
 
 with Platter = SimulatedDisk.new(image_of(rolls(["7", "2"])).bytes),
   Storage = Drive { flush_time: 1s }
-
-fn expect_log_carries_on() {
-  expect_no_new_spare()
-  expect lanelog.append("X") == 2
-  expect checkpoint("A") == (3, Handed { records: rolls(["7", "2", "X"]) })
-}
 
 fn fail_at_two<E: Copy>(error: E) -> Size fails E | lanelog.Error | lanelog.CheckpointError {
   lanelog.checkpoint(
@@ -29,8 +23,6 @@ fn fail_at_two<E: Copy>(error: E) -> Size fails E | lanelog.Error | lanelog.Chec
     _ => panic("it isn't asked for a summary"),
   )
 }
-
-data Unreadable {}
 
 test "a program that fails changes nothing, even if it fails as the log would" with Wal = open() {
   expect fail_at_two(Unreadable {}) fails Unreadable {}
@@ -44,8 +36,6 @@ test "nor does one that panics" with Wal = open() {
   expect tasks.isolated(() => checkpoint_by(_ => panic("a bug"))) fails tasks.StopReport { .. }
   expect_log_carries_on()
 }
-
-fn nap() { _ = tasks.sleep(1m) }
 
 test "nor does one that's canceled, even if it goes on to answer" with Wal = open() {
   step = each("start", "replay", "summary")
@@ -92,21 +82,16 @@ test "nor does a cancel in the middle of a read" with Wal = open() {
   expect_log_carries_on()
 }
 
-fn append_after(delay: Duration, record: [u8]) -> Size {
-  _ = tasks.sleep(delay)
-  lanelog.append(record)
-}
-
 test "a checkpoint that gives up waiting for a flush lets the lanes go on" with Wal = open() {
   sim.allow_panics(1)
   is_panic = each(false, true)
   _ = tasks.all(
     () => { expect lanelog.append("a") == 2 },
-    () => { expect append_after(200ms, "b") == 3 },
+    () => { expect after(200ms, () => lanelog.append("b")) == 3 },
     () => {
       _ = tasks.sleep(100ms)
       if is_panic {
-        expect tasks.isolated(checkpoint_until_panic) fails tasks.StopReport { .. }
+        stop_by_panic(500ms, () => checkpoint("A"))
       } else {
         expect tasks.limit_waits(500ms, () => checkpoint("A")) fails :canceled
       }
@@ -117,14 +102,10 @@ test "a checkpoint that gives up waiting for a flush lets the lanes go on" with 
   expect checkpoint("A").0 == 4
 }
 
-fn checkpoint_until_panic() {
-  _ = tasks.all(() => checkpoint("A"), () => if tasks.sleep(500ms) is :woke { panic("a bug") })
-}
-
 test "a checkpoint that's canceled while it rearranges the disk finishes" with Wal = open() {
   answers = tasks.all(
     () => tasks.limit_waits(500ms, () => checkpoint("A").0),
-    () => append_after(100ms, "X"),
+    () => after(100ms, () => lanelog.append("X")),
   )
 
   expect answers == (2, 2)
@@ -147,15 +128,12 @@ test "one that panics there doesn't leave a lane waiting" with Wal = open() {
         expect tasks.isolated(() => checkpoint("A")) fails tasks.StopReport { .. }
       },
       () => {
-        expect append_after(2500ms, "X") fails :disk_failed("a checkpoint was abandoned")
+        expect after(2500ms, () => lanelog.append("X")) fails :disk_failed(
+          "a checkpoint was abandoned"
+        )
       },
     )
   }
-}
-
-fn expect_stopped(reason: Str) {
-  expect lanelog.append("X") fails :disk_failed(reason)
-  expect checkpoint_by(_ => panic("it's refused")) fails :disk_failed(reason)
 }
 
 test "a failed call of the disk stops the log, and loses nothing" {
@@ -188,7 +166,7 @@ test "a failed read doesn't stop the log until its leader is done with the disk"
   _ = tasks.all(
     () => { expect lanelog.append("a") == 2 },
     () => {
-      expect append_after(200ms, "b") fails :disk_failed("worn out")
+      expect after(200ms, () => lanelog.append("b")) fails :disk_failed("worn out")
     },
     () => {
       _ = tasks.sleep(100ms)

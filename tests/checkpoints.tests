@@ -7,17 +7,13 @@ import tasks
 import ../plain { RecordSize, RecordSizes, checkpointed, image_of, records_of }
 import ../simulated_disk { Drive, Files, Platter, SimulatedDisk }
 import ../storage { Storage }
-import ./helpers/handed { Handed, checkpoint, checkpoint_by, open, recover, rolls, summary_and }
+import ./helpers/handed {
+  Handed, append_all, checkpoint, checkpoint_by, open, recover, recovered_from, rolls, summary_and,
+}
 
 const drive = Drive { flush_time: 1ms }
 
 with Platter = SimulatedDisk.new([]), Storage = drive
-
-fn append_all(texts: [Str]) -> List<Size> { texts.map(text => lanelog.append(text)) }
-
-fn recovered_from(disk: Files) -> Handed {
-  with Platter = SimulatedDisk.from_files(disk), Storage = drive { recover().1 }
-}
 
 // Returns the disk on which "A" stands for three rolls, and "9" and "5" come after.
 fn after_first_checkpoint() -> Files {

@@ -7,18 +7,13 @@ import ../plain { checkpointed, image_of }
 import ../simulated_disk { Drive, Files, Platter, SimulatedDisk }
 import ../storage { Storage }
 import ./helpers/handed {
-  Handed, checkpoint, open, read_from, read_while, recover, rolls, shown, summary_and,
+  Handed, checkpoint, open, read_from, read_while, recover, recovered_from, rolls, shown,
+  summary_and,
 }
 
 const drive = Drive { flush_time: 1s }
 
 with Platter = SimulatedDisk.new(image_of(rolls(["7", "2"])).bytes), Storage = drive
-
-fn recovered_after_cut() -> Handed {
-  with Platter = SimulatedDisk.from_files(Platter.cut_power_to_files(0)), Storage = drive {
-    recover().1
-  }
-}
 
 test "a summary of no records isn't shown to a screen, but is a checkpoint all the same" {
   with Platter = SimulatedDisk.new([]), Storage = drive {
@@ -28,7 +23,7 @@ test "a summary of no records isn't shown to a screen, but is a checkpoint all t
     }
 
     expect lanelog.open(_ => {}) fails :has_checkpoint
-    expect recovered_after_cut() == summary_and("A", 0, ["7"])
+    expect recovered_from(Platter.cut_power_to_files(0)) == summary_and("A", 0, ["7"])
   }
 }
 
@@ -40,7 +35,7 @@ test "a log with a summary and a torn tail carries on in its old file if it can'
     expect handed == summary_and("A", 2, ["X"])
     expect log.recovery.dropped_bytes == 3 and not log.is_in_new_file
     with Wal = log { expect lanelog.append("9") == 3 }
-    expect recovered_after_cut() == summary_and("A", 2, ["X", "9"])
+    expect recovered_from(Platter.cut_power_to_files(0)) == summary_and("A", 2, ["X", "9"])
   }
 }
 

@@ -5,7 +5,8 @@ import tasks
 import ../plain { checkpointed, image_of, records_of }
 import ../simulated_disk { Drive, Platter, SimulatedDisk }
 import ../storage { Storage }
-import ./helpers/handed { checkpoint, expect_no_new_spare, open, read_from, rolls, shown }
+import ./helpers/handed { checkpoint, open, read_from, rolls, shown }
+import ./helpers/outcomes { expect_no_new_spare }
 
 const drive = Drive { flush_time: 1ms }
 

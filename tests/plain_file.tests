@@ -4,6 +4,7 @@
 import lanelog { Wal }
 import ../plain { image_of }
 import ../storage { Storage }
+import ./helpers/handed { open }
 
 shared type PlainFile { bytes: List<u8> = [], spare: List<u8>? = none }
 
@@ -55,10 +56,6 @@ fn write_at(edit file: List<u8>, at: Size, bytes: [u8]) {
 }
 
 with Storage = PlainFile {}
-
-fn open() -> lanelog.Log {
-  lanelog.open(_ => {})
-}
 
 test "a second log on a file doesn't write over the first one's rolls" {
   second = open()

@@ -6,6 +6,7 @@ import lanelog { Wal }
 import tasks
 import ../simulated_disk { Drive, Files, Platter, SimulatedDisk }
 import ../storage { Storage }
+import ./helpers/handed { recovered_from }
 import ./helpers/history { History }
 
 // One stretch of play, from a recovery to the next cut.
@@ -109,20 +110,9 @@ fn play(session: Session) -> Told {
   }
 }
 
-// Recovers from a copy of the disk, so that the next session still meets the torn tail.
-fn recovered_from(disk: Files) -> History {
-  var history = History {}
-  with Platter = SimulatedDisk.from_files(disk), Storage = Drive { flush_time: 1ms } {
-    _ = lanelog.recover(edit history, History.restore, History.replay)
-    expect Platter.cut_power_to_files(0).spare is none
-  }
-
-  history
-}
-
 fn expect_rules_hold(session: Session, told: Told, before: Files, after: Files) {
-  History { records: earlier, summarized: summarized_earlier } = recovered_from(before)
-  History { records, summarized } = recovered_from(after)
+  History { records: earlier, summarized: summarized_earlier } = History.of(recovered_from(before))
+  History { records, summarized } = History.of(recovered_from(after))
 
   // The checkpoint is no older than any that was recovered or said to be safe.
   expect summarized >= summarized_earlier and told.counts.all(count => count <= summarized)
@@ -241,7 +231,7 @@ test "wherever the power fails twice among lanes and checkpoints, every roll com
       expect play_until_cut(edit disk, session) == 18 or calls_before_cut is not none
     }
 
-    expect recovered_from(disk).summarized > 0
+    expect recovered_from(disk).count > 0
   }
 }
 

@@ -7,22 +7,16 @@ import ../plain { checkpointed, image_of }
 import ../simulated_disk { Drive, Platter, SimulatedDisk }
 import ../storage { Storage }
 import ./helpers/handed {
-  Screen, checkpoint, checkpoint_by, open, read_from, read_while, rolls, shown,
+  Screen, Unreadable, checkpoint, checkpoint_by, open, read_from, read_while, rolls, shown,
 }
+import ./helpers/outcomes { expect_log_carries_on, expect_reading_fails, expect_stopped }
 import ./helpers/rot { rot }
 import ./helpers/slow_reads { SlowReads }
+import ./helpers/timing { nap, stop_by_panic }
 
 const drive = Drive { flush_time: 1s }
 
 with Platter = SimulatedDisk.new(image_of(rolls(["7", "2"])).bytes), Storage = drive
-
-fn expect_log_carries_on() {
-  expect lanelog.append("X") == 2
-  expect read_from(1) == (3, shown([("2", 1), ("X", 2)]))
-  expect checkpoint("A").0 == 3
-}
-
-data Unreadable {}
 
 test "a program that fails ends only its reading, even if it fails as the log would" {
   with Wal = open() {
@@ -46,8 +40,6 @@ test "so does one that panics" with Wal = open() {
   expect tasks.isolated(() => read_while(0, _ => panic("a bug"))) fails tasks.StopReport { .. }
   expect_log_carries_on()
 }
-
-fn nap() { _ = tasks.sleep(1m) }
 
 test "so does one that's canceled, which is handed nothing more" with Wal = open() {
   handed = each(0..=2)
@@ -76,19 +68,6 @@ test "so does a cancel or a panic in the middle of a read" with Wal = open() {
   }
 
   expect_log_carries_on()
-}
-
-fn expect_reading_fails(first: Size, reason: Str) {
-  var screen = Screen {}
-  expect lanelog.read_from(first, edit screen, Screen.restore, Screen.replay) fails :disk_failed(
-    reason
-  )
-  expect screen == Screen {}
-}
-
-fn expect_stopped(reason: Str) {
-  expect lanelog.append("X") fails :disk_failed(reason)
-  for first in 0..5 { expect_reading_fails(first, reason) }
 }
 
 test "a flipped bit stops the log, and the disk is left as it was" with Wal = open() {
@@ -176,9 +155,5 @@ test "a failed read stops the log once its leader is done, even if a checkpoint 
 
 test "a reading that's stopped while it waits for that leader strands no lane" with Wal = open() {
   sim.allow_panics(1)
-  fail_a_read_during_a_flush(() => {
-    expect tasks.isolated(() => {
-      _ = tasks.all(() => read_from(0), () => if tasks.sleep(30s) is :woke { panic("a bug") })
-    }) fails tasks.StopReport { .. }
-  })
+  fail_a_read_during_a_flush(() => stop_by_panic(30s, () => read_from(0)))
 }

@@ -6,20 +6,16 @@ import tasks
 import ../plain { RecordSizes, checkpointed, image_of, records_of }
 import ../simulated_disk { Drive, Files, Platter, SimulatedDisk }
 import ../storage { Storage }
-import ./helpers/handed { Screen, checkpoint, open, read_from, read_while, shown }
+import ./helpers/handed { Screen, append_all, checkpoint, open, read_from, read_while, shown }
 
 const drive = Drive { flush_time: 1s }
 
 with Platter = SimulatedDisk.new([]), Storage = drive
 
-fn append_all(texts: [Str]) {
-  for text in texts { _ = lanelog.append(text) }
-}
-
 test "a reading is handed the records from its number on, unless that's too high"
     with Wal = open() {
   expect read_from(0) == (0, Screen {})
-  append_all(["7", "2", "X"])
+  _ = append_all(["7", "2", "X"])
   expect read_from(0) == (3, shown([("7", 0), ("2", 1), ("X", 2)]))
   expect read_from(2) == (3, shown([("X", 2)]))
   expect read_from(3) == (3, Screen {})
@@ -36,9 +32,9 @@ fn expect_summary_only_below_three() {
 
 test "it's only handed a summary that stands for its number, before a cut or after" {
   with Wal = open() {
-    append_all(["7", "2", "X"])
+    _ = append_all(["7", "2", "X"])
     expect checkpoint("A").0 == 3
-    append_all(["9", "5"])
+    _ = append_all(["9", "5"])
     expect_summary_only_below_three()
   }
 
@@ -48,7 +44,7 @@ test "it's only handed a summary that stands for its number, before a cut or aft
 }
 
 test "a summary may be empty, and have no records after it" with Wal = open() {
-  append_all(["7"])
+  _ = append_all(["7"])
   _ = checkpoint("")
   expect read_from(0) == (1, Screen {}.after("", 1))
   expect read_from(1) == (1, Screen {})
@@ -67,7 +63,7 @@ test "empty and large records are handed over whole, and nothing is written or f
 }
 
 test "while the program is busy, a lane appends and another reading is served" with Wal = open() {
-  append_all(["7", "2"])
+  _ = append_all(["7", "2"])
   cores.each(3, thread => match thread {
     0 => {
       answer = read_while(0, number => if number == 0 { _ = tasks.sleep(1h) })
@@ -85,7 +81,7 @@ test "while the program is busy, a lane appends and another reading is served" w
 }
 
 test "a record that's written but not yet flushed isn't handed over or counted" with Wal = open() {
-  append_all(["7"])
+  _ = append_all(["7"])
   _ = tasks.all(
     () => lanelog.append("2"),
     () => {

@@ -2,6 +2,7 @@ import lanelog { Recovery }
 import ../plain { RecordSizes, image_of, records_of }
 import ../simulated_disk { Drive, Files, Platter, SimulatedDisk }
 import ../storage { Storage }
+import ./helpers/handed { Unreadable }
 
 with Platter = SimulatedDisk.new([]), Storage = Drive { flush_time: 1ms }
 
@@ -10,7 +11,8 @@ fn put_on_disk(bytes: [u8]) {
   expect Storage.flush() is :done
 }
 
-fn recover() -> (List<List<u8>>, Recovery) {
+// The other tests go through `recover`, so these use `open`.
+fn found_by_open() -> (List<List<u8>>, Recovery) {
   var records = List<List<u8>>()
   log = lanelog.open(record => records.push(record))
   (records, log.recovery)
@@ -22,7 +24,7 @@ fn expect_flushed(bytes: [u8]) {
 }
 
 test "an empty disk is an empty log" {
-  expect recover() == ([], Recovery { records: 0, dropped_bytes: 0 })
+  expect found_by_open() == ([], Recovery { records: 0, dropped_bytes: 0 })
 }
 
 test "a torn tail is cut off for good" (sizes: RecordSizes, lost: u8, junk: List<u8>) {
@@ -34,7 +36,7 @@ test "a torn tail is cut off for good" (sizes: RecordSizes, lost: u8, junk: List
   put_on_disk(found)
   if each(false, true) { Storage.write_spare.answer_next(:failed("no room")) }
 
-  (recovered, recovery) = recover()
+  (recovered, recovery) = found_by_open()
   expect recovered == records[..count]
   expect recovery == Recovery { records: count, dropped_bytes: found.size - end }
   expect_flushed(image.bytes[..end])
@@ -46,7 +48,7 @@ test "good records after a bad one are cut off too, across several reads" {
   var found = copy image.bytes
   found[image.ends[70] + 600] ^= 1
   put_on_disk(found)
-  expect recover().0 == records[..71]
+  expect found_by_open().0 == records[..71]
   expect_flushed(image.bytes[..image.ends[70]])
 }
 
@@ -56,7 +58,7 @@ test "recovery doesn't pick up again after a gap, even if what follows would fit
 
   // The second block is moved to the start of the second read.
   put_on_disk(concat([image.bytes[..512], List.filled(127 * 512, u8(0)), image.bytes[512..]]))
-  expect recover().0 == records[..1]
+  expect found_by_open().0 == records[..1]
   expect_flushed(image.bytes[..512])
 }
 
@@ -64,7 +66,7 @@ test "records that were never flushed are safe once they've been replayed" {
   image = image_of(records_of([3, 700]))
   expect Storage.write(0, image.bytes) is :done
   if each(false, true) { Storage.write_spare.answer_next(:failed("no room")) }
-  expect recover().0.size == 2
+  expect found_by_open().0.size == 2
   expect_flushed(image.bytes)
 }
 
@@ -75,11 +77,9 @@ test "a read that fails or comes up short isn't taken for the end of the log" {
   // The first read only looks for a checkpoint.
   if each(false, true) { Storage.read.answer_next(:ok(image.bytes)) }
   Storage.read.answer_next(each(:failed("loose cable"), :ok(copy image.bytes[..20]), :malformed))
-  expect recover() fails :disk_failed(_)
+  expect found_by_open() fails :disk_failed(_)
   expect Storage.truncate never called
 }
-
-data Unreadable {}
 
 test "a replay that fails leaves the disk as it was" {
   image = image_of(records_of([3, 700]))
@@ -96,11 +96,11 @@ test "a power cut at any point in a recovery loses nothing" (seed: Int, is_full:
   // It takes four calls to read the log, and nine to replace it, or seven to try that and truncate.
   if is_full { Storage.write_spare.answer_next(:failed("no room")) }
   Platter.cut_power_after(each(0..if is_full { 11 } else { 13 }))
-  expect recover() fails :disk_failed(_)
+  expect found_by_open() fails :disk_failed(_)
 
   surviving = Platter.cut_power(seed)
   with Platter = SimulatedDisk.new(surviving), Storage = Drive { flush_time: 1ms } {
-    expect recover().0 == records[..2]
+    expect found_by_open().0 == records[..2]
   }
 }
 

@@ -77,7 +77,7 @@ fn play_through(edit acknowledged: Acknowledged, trouble: Trouble) {
 }
 
 // Logs one more record, cuts the power, and expects all that were acknowledged to come back.
-pub fn expect_safe_from_here(edit acknowledged: Acknowledged, take log: lanelog.Log, seed: Int) {
+fn expect_safe_from_here(edit acknowledged: Acknowledged, take log: lanelog.Log, seed: Int) {
   with Wal = log { append_and_note(edit acknowledged, 0) }
   Disk.restart(seed)
   expect_all_come_back(acknowledged)

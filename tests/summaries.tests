@@ -4,7 +4,7 @@ import lanelog { Wal }
 import ../plain { RecordSize, RecordSizes, checkpointed, image_of, records_of }
 import ../simulated_disk { Drive, Files, Platter, SimulatedDisk }
 import ../storage { Storage }
-import ./helpers/handed { Handed, recover }
+import ./helpers/handed { Handed, Unreadable, recover }
 import ./helpers/rot { rot }
 
 const drive = Drive { flush_time: 1ms }
@@ -99,8 +99,6 @@ test "nor is a torn tail that has the bytes of an old head" {
     expect recover().1 == Handed { records: [[1]] }
   }
 }
-
-data Unreadable {}
 
 test "a restore that fails leaves the disk as it was" {
   files = untidy(checkpointed([[1], [2]], 1, "A"))

@@ -7,18 +7,15 @@ import ../plain { image_of, records_of }
 import ../simulated_disk { Drive, Platter, SimulatedDisk }
 import ../storage { Storage }
 import ./helpers/handed {
-  Screen, checkpoint, checkpoint_by, expect_no_new_spare, open, read_from, read_while, rolls, shown,
+  Screen, checkpoint, checkpoint_by, open, read_from, read_while, rolls, shown,
 }
+import ./helpers/outcomes { expect_no_new_spare }
 import ./helpers/slow_reads { SlowReads }
+import ./helpers/timing { after, stop_by_panic }
 
 const drive = Drive { flush_time: 100ms }
 
 with Platter = SimulatedDisk.new(image_of(rolls(["7", "2"])).bytes), Storage = drive
-
-fn after<R: Owned, E>(delay: Duration, work: fn() -> R fails E) -> R {
-  _ = tasks.sleep(delay)
-  work()
-}
 
 // This uses the file for 2 s.
 fn read_slowly(first: Size) -> (Size, Screen) {
@@ -72,9 +69,7 @@ test "a checkpoint that's stopped while it waits lets the later reading go on" w
   _ = tasks.all(
     () => read_slowly(0),
     () => after(200ms, () => if is_panic {
-      expect tasks.isolated(() => {
-        _ = tasks.all(() => checkpoint("A"), () => after(500ms, () => { panic("a bug") }))
-      }) fails tasks.StopReport { .. }
+      stop_by_panic(500ms, () => checkpoint("A"))
     } else {
       expect tasks.limit_waits(500ms, () => checkpoint("A")) fails :canceled
     }),

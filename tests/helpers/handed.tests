@@ -1,6 +1,7 @@
-// A program that just remembers what the log hands it, for tests of checkpoints and readings.
+// A program that just remembers what the log hands it.
 
 import lanelog
+import ../../simulated_disk { Drive, Files, Platter, SimulatedDisk }
 import ../../storage { Storage }
 
 pub data Handed { summary: List<u8>? = none, count: Size = 0, records: List<List<u8>> = [] }
@@ -23,8 +24,19 @@ pub fn recover() -> (lanelog.Log, Handed) {
 
 pub fn open() -> lanelog.Log { recover().0 }
 
-// Expects that the only spare file so far was the one that opening the log made.
-pub fn expect_no_new_spare() { expect Storage.create_spare.calls.size == 1 }
+// Recovers from a copy of this disk, and checks that no spare file is left there.
+pub fn recovered_from(disk: Files) -> Handed {
+  with Platter = SimulatedDisk.from_files(disk), Storage = Drive { flush_time: 1ms } {
+    (_, handed) = recover()
+    expect Platter.cut_power_to_files(0).spare is none
+    handed
+  }
+}
+
+pub fn append_all(texts: [Str]) -> List<Size> { texts.map(text => lanelog.append(text)) }
+
+// A failure of the program's own.
+pub data Unreadable {}
 
 // Takes a checkpoint that answers with `summary`. Returns its count, and what it was handed.
 pub fn checkpoint(summary: [u8]) -> (Size, Handed) {

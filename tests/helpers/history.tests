@@ -1,6 +1,15 @@
+import ./handed { Handed }
+
 // Every record since the log began. Its summary leaves nothing out, so that the rules can be
 // checked just as they are with no checkpoint.
 pub data History { records: List<List<u8>> = [], summarized: Size = 0 }
+
+pub fn History.of(handed: Handed) -> History {
+  var history = History {}
+  if handed.summary is some(summary) { history.restore(summary, handed.count) }
+  history.records.extend(handed.records)
+  history
+}
 
 pub fn History.restore(edit self, summary: [u8], count: Size) {
   var rest = summary
