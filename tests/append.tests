@@ -5,6 +5,7 @@ import tasks
 import ../plain { RecordSizes, image_of, records_of }
 import ../simulated_disk { Drive, Platter, SimulatedDisk }
 import ../storage { Storage }
+import ./helpers/faulty_disk { FaultyDisk }
 import ./helpers/handed { open }
 import ./helpers/timing { after, stop_by_panic }
 
@@ -186,22 +187,9 @@ test "a lane that's already canceled adds nothing" {
   }
 }
 
-// Passes calls on to the disk, except that a write panics after a second.
-type BuggyDriver {}
-
-BuggyDriver is Storage {
-  forward size, read, truncate, flush
-  forward create_spare, write_spare, flush_spare, promote_spare, remove_spare, flush_folder
-
-  fn write(self, _at: Size, _bytes: [u8]) -> Storage.write {
-    _ = tasks.sleep(1s)
-    panic("a bug in the driver")
-  }
-}
-
 test "a leader that panics doesn't leave the others waiting" {
   sim.allow_panics(1)
-  with Storage = BuggyDriver {}, Wal = open() {
+  with Storage = FaultyDisk { on_write: :bug }, Wal = open() {
     _ = tasks.all(
       () => {
         expect tasks.isolated(() => lanelog.append([1])) fails tasks.StopReport { .. }

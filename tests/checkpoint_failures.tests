@@ -7,6 +7,7 @@ import tasks
 import ../plain { checkpointed, image_of }
 import ../simulated_disk { Drive, Files, Platter, SimulatedDisk }
 import ../storage { Storage }
+import ./helpers/faulty_disk { FaultyDisk, slow_reads }
 import ./helpers/handed { Handed, Unreadable, checkpoint, checkpoint_by, open, recover, rolls }
 import ./helpers/outcomes { expect_log_carries_on, expect_no_new_spare, expect_stopped }
 import ./helpers/rot { rot }
@@ -55,27 +56,9 @@ test "nor does one that's canceled, even if it goes on to answer" with Wal = ope
   expect_log_carries_on()
 }
 
-// Passes calls on to the disk, except that a read takes a second, and a rename takes a second and
-// then panics.
-type OddDriver {}
-
-OddDriver is Storage {
-  forward size, write, truncate, flush
-  forward create_spare, write_spare, flush_spare, remove_spare, flush_folder
-
-  fn read(self, at: Size, count: Size) -> Storage.read {
-    if tasks.sleep(1s) is :woke { Storage.read(at, count) } else { :canceled }
-  }
-
-  fn promote_spare(self) -> Storage.promote_spare {
-    _ = tasks.sleep(1s)
-    panic("a bug in the driver")
-  }
-}
-
 test "nor does a cancel in the middle of a read" with Wal = open() {
   limit = each(500ms, 1500ms)
-  with Storage = OddDriver {} {
+  with Storage = slow_reads {
     expect tasks.limit_waits(limit, () => checkpoint("A")) fails :canceled
   }
 
@@ -122,7 +105,7 @@ test "one that's still stuck 5 s later stops the log" with Wal = open() {
 
 test "one that panics there doesn't leave a lane waiting" with Wal = open() {
   sim.allow_panics(1)
-  with Storage = OddDriver {} {
+  with Storage = FaultyDisk { ..slow_reads, on_rename: :bug } {
     _ = tasks.all(
       () => {
         expect tasks.isolated(() => checkpoint("A")) fails tasks.StopReport { .. }

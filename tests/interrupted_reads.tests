@@ -5,6 +5,7 @@ import tasks
 import ../plain { checkpointed, image_of, records_of }
 import ../simulated_disk { Drive, Platter, SimulatedDisk }
 import ../storage { Storage }
+import ./helpers/faulty_disk { FaultyDisk }
 import ./helpers/handed { checkpoint, open, read_from, rolls, shown }
 import ./helpers/outcomes { expect_no_new_spare }
 
@@ -12,33 +13,13 @@ const drive = Drive { flush_time: 1ms }
 
 with Platter = SimulatedDisk.new(image_of(rolls(["7", "2"])).bytes), Storage = drive
 
-// Passes calls on to the disk, except that these two take time, and fail if they're interrupted.
-data Touchy {
-  size_time: Duration = 0s,
-  read_time: Duration = 1s,
-  interrupted_read: Storage.read = :failed("interrupted"),
-}
-
-Touchy is Storage {
-  forward write, truncate, flush
-  forward create_spare, write_spare, flush_spare, promote_spare, remove_spare, flush_folder
-
-  fn size(self) -> Storage.size {
-    if tasks.sleep(@size_time) is :woke { Storage.size() } else { :failed("interrupted") }
-  }
-
-  fn read(self, at: Size, count: Size) -> Storage.read {
-    if tasks.sleep(@read_time) is :woke { Storage.read(at, count) } else { @interrupted_read }
-  }
-}
-
 fn go_through_log(is_checkpoint: Bool) -> Size {
   if is_checkpoint { checkpoint("B").0 } else { read_from(0).0 }
 }
 
 test "a deadline during a read ends only that reading or checkpoint" with Wal = open() {
   is_checkpoint = each(false, true)
-  with Storage = Touchy {} {
+  with Storage = FaultyDisk { on_read: :stall(1s) } {
     expect tasks.limit_waits(500ms, () => go_through_log(is_checkpoint)) fails :canceled
     expect_no_new_spare()
     expect Storage.write never called and Storage.truncate never called
@@ -50,11 +31,11 @@ test "a deadline during a read ends only that reading or checkpoint" with Wal = 
 test "so does a cancel or a deadline during any of their calls, however the disk reports it" {
   // Each asks for the size, and then reads the head in two parts and the records in two more.
   patience = 500ms + 1s * each(0..5)
-  interrupted_read: Storage.read = each(:failed("interrupted"), :ok([]), :timed_out, :malformed)
+  failed_read: Storage.read = each(:failed("interrupted"), :ok([]), :timed_out, :malformed)
   (is_checkpoint, is_cancel) = (each(false, true), each(false, true))
   bytes = checkpointed(records_of(List.filled(60, 1200)), 1, "A")
   with Platter = SimulatedDisk.new(bytes), Storage = drive, Wal = open() {
-    with Storage = Touchy { size_time: 1s, interrupted_read } {
+    with Storage = FaultyDisk { on_size: :stall(1s), on_read: :stall(1s), failed_read } {
       if is_cancel {
         expect tasks.cancel_when(
           () => go_through_log(is_checkpoint),
@@ -71,7 +52,7 @@ test "so does a cancel or a deadline during any of their calls, however the disk
 }
 
 test "a call that fails once a checkpoint has been answered still stops the log" with Wal = open() {
-  with Storage = Touchy { size_time: 10s, read_time: 0s } {
+  with Storage = FaultyDisk { on_size: :stall(10s) } {
     expect tasks.limit_waits(11s, () => checkpoint("B")) fails :disk_failed("interrupted")
   }
 
@@ -83,7 +64,7 @@ test "so does damage that's found after a deadline" {
   var header = copy bytes[..4155]
   header[1] ^= 1
   with Platter = SimulatedDisk.new(bytes), Storage = drive, Wal = open() {
-    with Storage = Touchy { interrupted_read: :ok(header) } {
+    with Storage = FaultyDisk { on_read: :stall(1s), failed_read: :ok(header) } {
       expect tasks.limit_waits(500ms, () => read_from(0)) fails :disk_failed(
         "the summary is damaged"
       )

@@ -6,12 +6,12 @@ import tasks
 import ../plain { checkpointed, image_of }
 import ../simulated_disk { Drive, Platter, SimulatedDisk }
 import ../storage { Storage }
+import ./helpers/faulty_disk { FaultyDisk, slow_reads }
 import ./helpers/handed {
   Screen, Unreadable, checkpoint, checkpoint_by, open, read_from, read_while, rolls, shown,
 }
 import ./helpers/outcomes { expect_log_carries_on, expect_reading_fails, expect_stopped }
 import ./helpers/rot { rot }
-import ./helpers/slow_reads { SlowReads }
 import ./helpers/timing { nap, stop_by_panic }
 
 const drive = Drive { flush_time: 1s }
@@ -59,11 +59,11 @@ test "so does one that's canceled, which is handed nothing more" with Wal = open
 
 test "so does a cancel or a panic in the middle of a read" with Wal = open() {
   sim.allow_panics(1)
-  with Storage = SlowReads {} {
+  with Storage = slow_reads {
     expect tasks.limit_waits(each(500ms, 1500ms), () => read_from(0)) fails :canceled
   }
 
-  with Storage = SlowReads { panics: true } {
+  with Storage = FaultyDisk { on_read: :bug } {
     expect tasks.isolated(() => read_from(0)) fails tasks.StopReport { .. }
   }
 

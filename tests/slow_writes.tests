@@ -6,6 +6,7 @@ import tasks
 import ../plain { image_of }
 import ../storage { Storage }
 import ./helpers/acknowledged { Acknowledged, append_and_note, expect_all_come_back }
+import ./helpers/faulty_disk { FaultyDisk }
 import ./helpers/handed { checkpoint, open, read_from, recover, rolls }
 import ./helpers/helped_disk { HelpedDisk, Helper, Jobs, with_helpers }
 import ./helpers/history { History }
@@ -58,16 +59,6 @@ fn open_when(is_full: Bool) -> lanelog.Log {
   open()
 }
 
-// Passes calls on to the disk, except that every read fails at once.
-data FailingReads {}
-
-FailingReads is Storage {
-  forward size, write, truncate, flush
-  forward create_spare, write_spare, flush_spare, promote_spare, remove_spare, flush_folder
-
-  fn read(self, _at: Size, _count: Size) -> Storage.read { :failed("worn out") }
-}
-
 type Call = append | read | checkpoint
 
 fn make(call: Call) {
@@ -90,7 +81,7 @@ test "a read that fails during a slow write loses no roll" with Storage = Helped
       () => lanelog.append("a"),
       () => {
         _ = tasks.sleep(100ms)
-        with Storage = FailingReads {} {
+        with Storage = FaultyDisk { on_read: :wear_out } {
           expect hurry_then_wait(call) fails :disk_failed("worn out")
         }
 
@@ -104,7 +95,7 @@ test "a read that fails during a slow write loses no roll" with Storage = Helped
 }
 
 test "with no write under way, it stops the log at once, whatever its deadline" {
-  with Wal = open(), Storage = FailingReads {} {
+  with Wal = open(), Storage = FaultyDisk { on_read: :wear_out } {
     start = Clock.monotonic()
     expect tasks.limit_waits(100s, () => read_from(0)) fails :disk_failed("worn out")
     expect lanelog.append("X") fails :disk_failed("worn out")
@@ -143,7 +134,7 @@ test "nobody is told that the disk has failed while a write is under way" (calle
       Helper.hold_up(0, 12s)
       (number, _) = tasks.all(
         () => lanelog.append("a"),
-        () => with Storage = FailingReads {} {
+        () => with Storage = FaultyDisk { on_read: :wear_out } {
           tasks.each_index(callers.size, i => {
             callers[i].run() catch e {
               if e is lanelog.Error(:disk_failed(_)) { expect Helper.is_idle() }

@@ -6,11 +6,11 @@ import tasks
 import ../plain { image_of, records_of }
 import ../simulated_disk { Drive, Platter, SimulatedDisk }
 import ../storage { Storage }
+import ./helpers/faulty_disk { slow_reads }
 import ./helpers/handed {
   Screen, checkpoint, checkpoint_by, open, read_from, read_while, rolls, shown,
 }
 import ./helpers/outcomes { expect_no_new_spare }
-import ./helpers/slow_reads { SlowReads }
 import ./helpers/timing { after, stop_by_panic }
 
 const drive = Drive { flush_time: 100ms }
@@ -19,7 +19,7 @@ with Platter = SimulatedDisk.new(image_of(rolls(["7", "2"])).bytes), Storage = d
 
 // This uses the file for 2 s.
 fn read_slowly(first: Size) -> (Size, Screen) {
-  with Storage = SlowReads {} { read_from(first) }
+  with Storage = slow_reads { read_from(first) }
 }
 
 test "a checkpoint doesn't wait for a slow program, which still gets every record it frees" {
