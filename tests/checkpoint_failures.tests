@@ -25,20 +25,22 @@ fn fail_at_two<E: Copy>(error: E) -> Size fails E | lanelog.Error | lanelog.Chec
   )
 }
 
-test "a program that fails changes nothing, even if it fails as the log would" with Wal = open() {
+test "a checkpoint whose program fails changes nothing, even if it fails as the log would"
+    with Wal = open() {
   expect fail_at_two(Unreadable {}) fails Unreadable {}
   expect fail_at_two(lanelog.Error.disk_failed("another")) fails :disk_failed("another")
   expect checkpoint_by(_ => fail Unreadable {}) fails Unreadable {}
   expect_log_carries_on()
 }
 
-test "nor does one that panics" with Wal = open() {
+test "a checkpoint whose program panics changes nothing" with Wal = open() {
   sim.allow_panics(1)
   expect tasks.isolated(() => checkpoint_by(_ => panic("a bug"))) fails tasks.StopReport { .. }
   expect_log_carries_on()
 }
 
-test "nor does one that's canceled, even if it goes on to answer" with Wal = open() {
+test "a canceled checkpoint changes nothing, even if its program goes on to answer"
+    with Wal = open() {
   step = each("start", "replay", "summary")
   tasks.limit_waits(1s, () => {
     if step == "start" { nap() }
@@ -56,7 +58,7 @@ test "nor does one that's canceled, even if it goes on to answer" with Wal = ope
   expect_log_carries_on()
 }
 
-test "nor does a cancel in the middle of a read" with Wal = open() {
+test "a checkpoint that's canceled in the middle of a read changes nothing" with Wal = open() {
   limit = each(500ms, 1500ms)
   with Storage = slow_reads {
     expect tasks.limit_waits(limit, () => checkpoint("A")) fails :canceled
@@ -95,7 +97,7 @@ test "a checkpoint that's canceled while it rearranges the disk finishes" with W
   expect Platter.cut_power(0) == checkpointed(rolls(["7", "2", "X"]), 2, "A")
 }
 
-test "one that's still stuck 5 s later stops the log" with Wal = open() {
+test "a checkpoint that's still rearranging 5 s after a cancel stops the log" with Wal = open() {
   with Storage = Drive { flush_time: 1m } {
     expect tasks.limit_waits(1s, () => checkpoint("A")) fails :canceled
   }
@@ -103,7 +105,7 @@ test "one that's still stuck 5 s later stops the log" with Wal = open() {
   expect_stopped("a checkpoint was canceled")
 }
 
-test "one that panics there doesn't leave a lane waiting" with Wal = open() {
+test "a checkpoint that panics while it rearranges leaves no lane waiting" with Wal = open() {
   sim.allow_panics(1)
   with Storage = FaultyDisk { ..slow_reads, on_rename: :bug } {
     _ = tasks.all(
@@ -119,7 +121,7 @@ test "one that panics there doesn't leave a lane waiting" with Wal = open() {
   }
 }
 
-test "a failed call of the disk stops the log, and loses nothing" {
+test "a checkpoint's failed call of the disk stops the log, and loses nothing" {
   with Wal = open() {
     match each(0..7) {
       0 => Storage.size.answer_next(:failed("worn out"))
@@ -145,7 +147,7 @@ test "a failed call of the disk stops the log, and loses nothing" {
   }
 }
 
-test "a failed read doesn't stop the log until its leader is done with the disk" with Wal = open() {
+test "a checkpoint's failed read only stops the log once the leader is done" with Wal = open() {
   _ = tasks.all(
     () => { expect lanelog.append("a") == 2 },
     () => {
@@ -170,7 +172,7 @@ test "a log that stops while the program thinks isn't rearranged" with Wal = ope
   expect_no_new_spare()
 }
 
-test "finding a safe record or summary damaged stops the log, and removes nothing" {
+test "a checkpoint that finds a safe record or summary damaged stops the log, and removes nothing" {
   bytes = checkpointed(rolls(["7", "2", "X"]), 1, "A")
   (from_end, reason) = each(
     (1, "a safe record is damaged"),
@@ -187,7 +189,7 @@ test "finding a safe record or summary damaged stops the log, and removes nothin
   }
 }
 
-test "so does finding one damaged that came while the program thought" with Wal = open() {
+test "a checkpoint that finds damage in a record that it copies stops the log" with Wal = open() {
   expect checkpoint_by(_ => {
     _ = lanelog.append("X")
     rot(1)

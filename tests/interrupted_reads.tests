@@ -28,7 +28,7 @@ test "a deadline during a read ends only that reading or checkpoint" with Wal = 
   }
 }
 
-test "so does a cancel or a deadline during any of their calls, however the disk reports it" {
+test "an interrupted call ends only its reading or checkpoint, however the disk reports it" {
   // Each asks for the size, and then reads the head in two parts and the records in two more.
   patience = 500ms + 1s * each(0..5)
   failed_read: Storage.read = each(:failed("interrupted"), :ok([]), :timed_out, :malformed)
@@ -59,7 +59,7 @@ test "a call that fails once a checkpoint has been answered still stops the log"
   expect lanelog.append("X") fails :disk_failed("interrupted")
 }
 
-test "so does damage that's found after a deadline" {
+test "damage that a reading finds after its deadline still stops the log" {
   bytes = checkpointed(rolls(["7", "2"]), 1, "A")
   var header = copy bytes[..4155]
   header[1] ^= 1

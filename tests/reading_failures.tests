@@ -35,13 +35,13 @@ test "a program that fails ends only its reading, even if it fails as the log wo
   }
 }
 
-test "so does one that panics" with Wal = open() {
+test "a program that panics ends only its reading" with Wal = open() {
   sim.allow_panics(1)
   expect tasks.isolated(() => read_while(0, _ => panic("a bug"))) fails tasks.StopReport { .. }
   expect_log_carries_on()
 }
 
-test "so does one that's canceled, which is handed nothing more" with Wal = open() {
+test "a cancel ends only its reading, which is handed nothing more" with Wal = open() {
   handed = each(0..=2)
   tasks.limit_waits(1s, () => {
     if handed == 0 { nap() }
@@ -57,7 +57,7 @@ test "so does one that's canceled, which is handed nothing more" with Wal = open
   expect_log_carries_on()
 }
 
-test "so does a cancel or a panic in the middle of a read" with Wal = open() {
+test "a cancel or a panic in the middle of a read ends only that reading" with Wal = open() {
   sim.allow_panics(1)
   with Storage = slow_reads {
     expect tasks.limit_waits(each(500ms, 1500ms), () => read_from(0)) fails :canceled
@@ -70,7 +70,7 @@ test "so does a cancel or a panic in the middle of a read" with Wal = open() {
   expect_log_carries_on()
 }
 
-test "a flipped bit stops the log, and the disk is left as it was" with Wal = open() {
+test "a reading that finds a flipped bit stops the log, and changes nothing" with Wal = open() {
   var flipped = image_of(rolls(["7", "2"])).bytes
   flipped[23] ^= 1
   rot(1)
@@ -81,7 +81,7 @@ test "a flipped bit stops the log, and the disk is left as it was" with Wal = op
   expect Platter.cut_power(0) == flipped
 }
 
-test "so does damage to the summary or to any record, whichever number is asked for" {
+test "damage to the summary or any record stops the log, whichever number a reading asks for" {
   bytes = checkpointed(rolls(["7", "2", "X"]), 1, "A")
   (from_end, reason) = each(
     (1, "a safe record is damaged"),
@@ -97,7 +97,7 @@ test "so does damage to the summary or to any record, whichever number is asked 
   }
 }
 
-test "so does a failed call of the disk, or a file that's been cut short" with Wal = open() {
+test "a reading stops the log if the disk fails, or the file is cut short" with Wal = open() {
   reason = each("no size", "no bytes", "it doesn't end where the log does")
   match reason {
     "no size" => Storage.size.answer_next(:failed(reason))
@@ -153,7 +153,8 @@ test "a failed read stops the log once its leader is done, even if a checkpoint 
   }
 }
 
-test "a reading that's stopped while it waits for that leader strands no lane" with Wal = open() {
+test "a failed reading that's stopped while it waits for the leader strands no lane"
+    with Wal = open() {
   sim.allow_panics(1)
   fail_a_read_during_a_flush(() => stop_by_panic(30s, () => read_from(0)))
 }

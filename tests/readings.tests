@@ -30,7 +30,7 @@ fn expect_summary_only_below_three() {
   expect read_from(4) == (5, shown([("5", 4)]))
 }
 
-test "it's only handed a summary that stands for its number, before a cut or after" {
+test "a reading is only handed a summary that stands for its number, before a cut or after" {
   with Wal = open() {
     _ = append_all(["7", "2", "X"])
     expect checkpoint("A").0 == 3
@@ -43,7 +43,7 @@ test "it's only handed a summary that stands for its number, before a cut or aft
   }
 }
 
-test "a summary may be empty, and have no records after it" with Wal = open() {
+test "a reading may be handed an empty summary, with no records after it" with Wal = open() {
   _ = append_all(["7"])
   _ = checkpoint("")
   expect read_from(0) == (1, Screen {}.after("", 1))
@@ -94,7 +94,7 @@ test "a record that's written but not yet flushed isn't handed over or counted" 
   )
 }
 
-test "from every number, it's handed what the ticket's rule says, and the disk is unchanged" (
+test "a reading from any number gets the summary or records that it missed, and changes nothing" (
   covered: RecordSizes?,
   later: RecordSizes,
 ) {

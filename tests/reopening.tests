@@ -32,7 +32,7 @@ test "a failed flush in a new block loses none of the rolls that come after the 
   expect handed.records == List.filled_by(found + 1000, number => roll(number))
 }
 
-test "nor does one after a checkpoint" {
+test "a failed flush after a checkpoint loses none of the rolls that come after the next opening" {
   large = List.filled(10_000, u8(5))
   with Wal = open() {
     expect lanelog.append("7") == 0 and lanelog.append("2") == 1
@@ -92,14 +92,14 @@ test "whatever failed before the log was opened again, every acknowledged roll c
   expect_safe_from_here(edit acknowledged, open(), seed)
 }
 
-test "so it does if the disk refused every change from any moment on" {
+test "every acknowledged roll comes back, though the disk refused every change from some moment on" {
   var acknowledged = Acknowledged()
   good_changes: Gaps = [each(0..=12), 0, 0, 0]
   play_through(edit acknowledged, Trouble { record_size: 0, good_flushes: 12, good_changes })
   expect_safe_from_here(edit acknowledged, open(), 0)
 }
 
-test "so it does if a program was killed before its flush, and the next opening's flush failed" {
+test "later rolls come back, though a program was killed before its flush and the next one failed" {
   expect Storage.write(0, image_of([List.filled(5000, 5)]).bytes) is :done
   Disk.failing_syncs = 1
   expect open() fails :disk_failed(_)
@@ -108,7 +108,7 @@ test "so it does if a program was killed before its flush, and the next opening'
   expect_safe_from_here(edit acknowledged, open(), 0)
 }
 
-test "so it does if any flush failed, and the disk was full when the log was opened again" {
+test "every acknowledged roll comes back, though a flush failed and the log opened on a full disk" {
   var acknowledged = Acknowledged()
   play_through(edit acknowledged, Trouble {
     record_size: 0,

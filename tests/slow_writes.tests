@@ -31,7 +31,7 @@ test "a write that outlasts its lane's deadline loses no later roll" with Storag
   })
 }
 
-test "nor does any change that's held up, in an opening, an append or a checkpoint" {
+test "a change that's held up in an opening, an append or a checkpoint loses no later roll" {
   (held_up, delay, is_full) = (each(0..7), each(3s, 8s), each(false, true))
   expect Storage.write(24, "a torn tail") is :done
   with Storage = HelpedDisk {} {
@@ -94,7 +94,7 @@ test "a read that fails during a slow write loses no roll" with Storage = Helped
   })
 }
 
-test "with no write under way, it stops the log at once, whatever its deadline" {
+test "with no write under way, a failed read stops the log at once, whatever its deadline" {
   with Wal = open(), Storage = FaultyDisk { on_read: :wear_out } {
     start = Clock.monotonic()
     expect tasks.limit_waits(100s, () => read_from(0)) fails :disk_failed("worn out")

@@ -67,7 +67,7 @@ test "a change to any one byte of a head fails the recovery, which changes nothi
   }
 }
 
-test "so does a head that has lost any one sector, or its end" {
+test "a head that has lost any one sector, or its end, fails the recovery, which changes nothing" {
   bytes = checkpointed([[1]], 1, List.filled(9000, u8(5)))
   sector = each(512, 4096)
   for at in 0..bytes.size by sector {
@@ -92,7 +92,7 @@ test "a record that holds a head isn't taken for one, even if it's torn" {
   with Platter = SimulatedDisk.new(bytes), Storage = drive { expect recover().1 == Handed {} }
 }
 
-test "nor is a torn tail that has the bytes of an old head" {
+test "a torn tail that has the bytes of an old head isn't taken for one" {
   var bytes = checkpointed([], 0, "A")
   bytes[..12].copy_from(image_of([[1]]).bytes)
   with Platter = SimulatedDisk.new(bytes), Storage = drive {
