@@ -154,18 +154,45 @@ fn play_until_cut(edit disk: Files, session: Session) -> Int {
   }
 }
 
-test "wherever the power fails twice running, every acknowledged roll comes back" {
-  first_cut = each(0..40)
-  for second_cut in 0..28 {
-    var disk = Files { log: [] }
-    session = Session {
-      number: 0,
-      lanes: 3,
-      rolls: 4,
-      calls_before_cut: first_cut,
-      seed: second_cut,
-    }
+// A sweep cuts the power at every call of the disk that a session makes. An opening makes 10 to 15,
+// a batch 3, a checkpoint 8 or more, and a reading of anything new 3 or more. How many of each
+// there are depends on the order of the threads, so a sweep goes on some way past what its session
+// usually makes.
+data Sweep { session: Session, calls: Size }
 
+const lanes_alone = Session { number: 0, lanes: 3, rolls: 4, calls_before_cut: none, seed: 0 }
+
+// These sessions make about 25, 52 and 75 calls.
+const plain_sweep = Sweep { session: lanes_alone, calls: 40 }
+
+const checkpoint_sweep = Sweep {
+  session: Session { ..lanes_alone, rolls: 6, checkpoints: 2 },
+  calls: 58,
+}
+
+const screen_sweep = Sweep {
+  session: Session { ..lanes_alone, rolls: 8, checkpoints: 2, readings: 6 },
+  calls: 108,
+}
+
+test "each sweep of power cuts goes past its session's last call, on a new log or a used one" {
+  sweep = each(plain_sweep, checkpoint_sweep, screen_sweep)
+  var disk = Files { log: [] }
+  for number in 0..2 {
+    with Platter = SimulatedDisk.from_files(disk), Storage = Drive { flush_time: 1ms } {
+      Platter.cut_power_after(sweep.calls)
+      _ = play(Session { ..sweep.session, number: u8(number) })
+      expect Storage.size() is :ok(_)
+      disk = Platter.cut_power_to_files(0)
+    }
+  }
+}
+
+test "wherever the power fails twice running, every acknowledged roll comes back" {
+  first_cut = each(0..plain_sweep.calls)
+  for second_cut in 0..plain_sweep.calls {
+    var disk = Files { log: [] }
+    session = Session { ..plain_sweep.session, calls_before_cut: first_cut, seed: second_cut }
     _ = play_until_cut(edit disk, session)
     _ = play_until_cut(edit disk, Session {
       ..session,
@@ -179,6 +206,7 @@ test "wherever the power fails twice running, every acknowledged roll comes back
   }
 }
 
+// This reaches through an opening and its first few batches, so that most sessions are cut short.
 type Calls = Int where 0 <= it <= 34
 type Cuts = List<(Calls, Int)> where it.size <= 5
 
@@ -215,17 +243,18 @@ test "with a working disk, every lane is acknowledged in any order of threads" {
 }
 
 test "wherever the power fails twice among lanes and checkpoints, every roll comes back once" {
-  first_cut = each(0..58)
-  for second_cut in first_cut % 3..58 by 3 {
+  calls = checkpoint_sweep.calls
+  first_cut = each(0..calls)
+
+  // To save time, each first cut meets every third second one.
+  for second_cut in first_cut % 3..calls by 3 {
     var disk = Files { log: [] }
     for number, calls_before_cut in [some(first_cut), some(second_cut), none] {
       session = Session {
+        ..checkpoint_sweep.session,
         number: u8(number),
-        lanes: 3,
-        rolls: 6,
-        checkpoints: 2,
         calls_before_cut,
-        seed: first_cut + 58 * second_cut,
+        seed: first_cut + calls * second_cut,
       }
 
       expect play_until_cut(edit disk, session) == 18 or calls_before_cut is not none
@@ -268,10 +297,10 @@ test "with a working disk, checkpoints fail no lane in any order of threads" {
 }
 
 test "wherever the power fails, every roll that a screen was handed comes back" {
-  calls_before_cut = each(0..108)
+  calls_before_cut = each(0..screen_sweep.calls)
   for seed in 0..3 {
     var disk = Files { log: [] }
-    session = Session { ..short_session, lanes: 3, rolls: 8, checkpoints: 2, readings: 6, seed }
+    session = Session { ..screen_sweep.session, seed }
     _ = play_until_cut(edit disk, Session { ..session, calls_before_cut })
     expect play_until_cut(edit disk, Session { ..session, number: 1 }) == 24
   }
