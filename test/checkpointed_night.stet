@@ -4,6 +4,7 @@
 import cores
 import lanelog { Wal }
 import tasks
+import ../nights/checks { check, check_flushes_are_shared }
 import ../simulated_disk { Drive, Files, Platter, SimulatedDisk }
 import ../storage { Storage }
 
@@ -11,16 +12,6 @@ const lanes = 40
 const rolls_per_lane = 15_000
 const all_rolls = lanes * rolls_per_lane
 const drive = Drive { flush_time: 100us }
-
-data Broken { rule: Text }
-
-Broken is Shown {
-  fn text(self) -> Text { @rule }
-}
-
-fn check(holds: Bool, rule: Str) {
-  if not holds { fail Broken { rule } }
-}
 
 // Each lane's number of rolls.
 type Tally { rolls: List<Int> = List.filled(lanes, 0) }
@@ -64,7 +55,7 @@ fn play() -> Files {
     check(checkpoint() == all_rolls, "the last checkpoint missed some rolls")
     time = Clock.monotonic() - start
     Console.print("wrote {all_rolls} rolls with {Wal.flushes()} flushes in {time}")
-    check(Wal.flushes() * 5 <= all_rolls, "the lanes hardly shared their flushes")
+    check_flushes_are_shared(all_rolls, Wal.flushes())
     Platter.cut_power_to_files(seed: 0)
   }
 }

@@ -5,22 +5,13 @@
 import cores
 import lanelog { Wal }
 import tasks
+import ../nights/checks { check, check_flushes_are_shared }
 import ../simulated_disk { Drive, Platter, SimulatedDisk }
 import ../storage { Storage }
 
 const lanes = 40
 
 data Night { rolls_per_lane: Size, screens: Size, has_checkpoints: Bool }
-
-data Broken { rule: Text }
-
-Broken is Shown {
-  fn text(self) -> Text { @rule }
-}
-
-fn check(holds: Bool, rule: Str) {
-  if not holds { fail Broken { rule } }
-}
 
 // The roll that each number was returned for, and how many lanes have finished.
 locked port Desk = Ledger { hand_in, is_complete, all }
@@ -91,7 +82,7 @@ fn play(night: Night) {
 
       finish = Clock.monotonic()
       Console.print("wrote {rolls} rolls with {Wal.flushes()} flushes in {finish - start}")
-      check(Wal.flushes() * 5 <= rolls, "the lanes hardly shared their flushes")
+      check_flushes_are_shared(rolls, Wal.flushes())
 
       var late = Screen {}
       late.catch_up()
