@@ -38,6 +38,9 @@ fn main() {
 END
 }
 
+example 'Appending and recovering' | expect_output '40 rolls came back
+the next is number 40'
+
 example 'Checkpoints' | expect_output 'the summary stands for 2 rolls
 18 pins, from 2 + 1 rolls'
 expect_panic_is_contained 'Checkpoints' 'take_checkpoint()'
